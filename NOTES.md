@@ -1,0 +1,22 @@
+# Notes
+
+## Open questions about the spec
+- **Does the waking budget cover the prime schedule too, or only the extra appointments?** It's taken
+  to cover both, which is the stricter reading.
+- **Over what period is the budget measured?** From power-on up to any moment, as a battery would
+  measure it. So a radio can save up while it's alone, and spend that in a burst at camp.
+- **How do two radios "arrange" a check-in?** An agreement could be lost on the air, so there's a
+  convention instead: each plans to wake for one of the other's prime slots, and whichever visit
+  comes first serves for both.
+- **What is a "missed meeting"?** Both readings are reported: two radios that parted without finding
+  each other, and an appointment at which the other radio wasn't heard.
+
+## Rules that must always hold
+1. Without loss or drift, two radios that stay in range meet within the bound calculated from their
+   primes.
+2. A radio is never awake for more than its budget, however many appointments it has and however
+   often it restarts.
+3. A radio known only through an introduction is never listed as directly heard.
+4. An appointment isn't missed because of drift, as long as both clocks are within tolerance.
+5. Old news never replaces newer news, so a schedule from before a restart can't come back.
+6. The same scenario and seed always give the same report.
