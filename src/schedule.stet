@@ -1,0 +1,88 @@
+// The two primes that a radio wakes on, and how it chooses them.
+
+// The share of its slots that a radio may be awake for, in hundredths of a percent.
+pub type Budget = Int where 1 <= it <= whole_budget
+pub const whole_budget = 10_000
+
+// Time is cut into slots, which each radio counts from 1 when it's switched on.
+pub type Slot = Int where it >= 1
+
+pub type Schedule { pub readonly small: Int, pub readonly large: Int } where 2 <= small < large
+  claim is_prime(@small) and is_prime(@large)
+
+pub spec fn is_prime(n: Int) -> Bool {
+  n >= 2 and every divisor in 2..n { n % divisor != 0 }
+}
+
+fn has_no_divisor(n: Int) -> Bool {
+  require n >= 2
+  claim result == is_prime(n)
+
+  var divisor = 2
+  while divisor * divisor <= n {
+    invariant divisor >= 2 and every tried in 2..divisor { n % tried != 0 }
+
+    if n % divisor == 0 { return false }
+    divisor += 1
+  }
+
+  proof no_large_divisor(n, divisor)
+  true
+}
+
+// A divisor above the square root would have a partner below it.
+proof fn no_large_divisor(n: Int, root: Int) {
+  require n >= 2, root >= 2, root * root > n, every tried in 2..root { n % tried != 0 }
+  claim is_prime(n)
+
+  prove every divisor in root..n { n % divisor != 0 } by {
+    prove if n % divisor == 0 { 2 <= n / divisor < root and n % (n / divisor) == 0 }
+  }
+}
+
+fn prime_after(n: Int) -> Int {
+  require n >= 2
+  claim result > n and is_prime(result)
+
+  var candidate = n + 1
+  while not has_no_divisor(candidate) { candidate += 1 }
+  candidate
+}
+
+// Whether 1/small + 1/large is at most four fifths of the budget. The last fifth is kept for
+// appointments.
+pub fn Schedule.fits(self, budget: Budget) -> Bool {
+  5 * whole_budget * (@small + @large) <= 4 * budget * @small * @large
+}
+
+// Returns the first two consecutive primes that fit. Primes that are close together give the
+// shortest wait between radios that have the same budget.
+pub fn choose(budget: Budget) -> Schedule {
+  claim result.fits(budget)
+
+  var schedule = Schedule { small: 2, large: 3 }
+  while not schedule.fits(budget) {
+    schedule = Schedule { small: schedule.large, large: prime_after(schedule.large) }
+  }
+
+  schedule
+}
+
+pub fn Schedule.wakes_in(self, slot: Int) -> Bool { slot % @small == 0 or slot % @large == 0 }
+
+// Returns the first waking slot after `slot`.
+pub fn Schedule.next_wake(self, slot: Int) -> Slot {
+  require slot >= 0
+  claim result > slot and @wakes_in(result)
+  claim every skipped in slot + 1..result { not @wakes_in(skipped) }
+
+  min(next_multiple(@small, slot), next_multiple(@large, slot))
+}
+
+fn next_multiple(prime: Int, slot: Int) -> Int {
+  require prime >= 2, slot >= 0
+  claim result > slot and result % prime == 0
+  claim every skipped in slot + 1..result { skipped % prime != 0 }
+
+  (slot / prime + 1) * prime
+}
