@@ -1,11 +1,9 @@
 // The two primes that a radio wakes on, and how it chooses them.
+import ./clock { Slot }
 
 // The share of its slots that a radio may be awake for, in hundredths of a percent.
 pub type Budget = Int where 1 <= it <= whole_budget
 pub const whole_budget = 10_000
-
-// Time is cut into slots, which each radio counts from 1 when it's switched on.
-pub type Slot = Int where it >= 1
 
 pub type Schedule { pub readonly small: Int, pub readonly large: Int } where 2 <= small < large
   claim is_prime(@small) and is_prime(@large)
