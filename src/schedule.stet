@@ -49,14 +49,19 @@ fn prime_after(n: Int) -> Int {
 
 // Whether 1/small + 1/large is at most four fifths of the budget. The last fifth is kept for
 // appointments.
-pub fn Schedule.fits(self, budget: Budget) -> Bool {
+pub spec fn fits_budget(schedule: Schedule, budget: Budget) -> Bool {
+  (p, q) = (schedule.small, schedule.large)
+  5 * whole_budget * (p + q) <= 4 * budget * p * q
+}
+
+fn Schedule.fits(self, budget: Budget) -> Bool {
   5 * whole_budget * (@small + @large) <= 4 * budget * @small * @large
 }
 
 // Returns the first two consecutive primes that fit. Primes that are close together give the
 // shortest wait between radios that have the same budget.
 pub fn choose(budget: Budget) -> Schedule {
-  claim result.fits(budget)
+  claim fits_budget(result, budget)
 
   var schedule = Schedule { small: 2, large: 3 }
   while not schedule.fits(budget) {
