@@ -24,6 +24,8 @@ pub fn Meter.new(budget: Budget) -> Meter {
   Meter { budget, schedule: schedule.choose(budget) }
 }
 
+pub fn Meter.awake_slots(self) -> Int { @prime_slots + @extra_slots }
+
 // How many extra slots the radio has earned by `slot`, whether or not it has spent them.
 pub fn Meter.earned(self, slot: Slot) -> Int { @budget * slot / extra_slot_price }
 
