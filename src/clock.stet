@@ -14,5 +14,12 @@ pub fn slot_at(time: Duration) -> Slot {
 
 pub fn start_of(slot: Slot) -> Duration { slot_length * (slot - 1) }
 
+// Radios plan for clocks that run fast or slow by up to this many parts per million.
+pub const tolerance_ppm = 50
+
+// How far two clocks can move apart in `time`, if one is fast and the other slow.
+pub fn max_divergence(time: Duration) -> Duration { time / (1_000_000 / (2 * tolerance_ppm)) }
+
+expect max_divergence(100s) == slot_length
 expect slot_at(0s) == 1 and slot_at(9_999us) == 1 and slot_at(10ms) == 2
 expect start_of(1) == 0s and start_of(101) == 1s

@@ -2,8 +2,9 @@
 //
 // Whatever drives it sleeps until `next_wake` and calls `begin_slot`. If the radio wakes, it
 // broadcasts its `packet`, and until the slot ends it answers each broadcast that it receives with
-// a `packet` of its own.
+// a `packet` of its own. Whether or not it woke, `end_slot` comes next.
 import ./clock { Slot }
+import ./diary { Diary, Miss, Purpose }
 import ./directory { Directory, RadioId }
 import ./meter { Meter }
 import ./schedule { Budget }
@@ -17,13 +18,15 @@ pub type Radio {
   pub readonly boot: Size,
   pub readonly meter: Meter,
   pub readonly directory: Directory,
+  diary: Diary,
+  is_awake: Bool = false,
 }
 
 // Switches a radio on. Its count of restarts is all that it remembers from before.
 pub fn Radio.new(id: RadioId, boot: Size, budget: Budget) -> Radio {
   claim result.directory.entries.is_empty() and result.meter.budget == budget
 
-  Radio { id, boot, meter: Meter(budget), directory: Directory() }
+  Radio { id, boot, meter: Meter(budget), directory: Directory(), diary: Diary() }
 }
 
 // Returns the next slot in which the radio has something to do.
@@ -31,7 +34,9 @@ pub fn Radio.next_wake(self) -> Slot {
   claim result > @meter.slot
   claim every skipped in @meter.slot + 1..result { not @meter.schedule.wakes_in(skipped) }
 
-  @meter.schedule.next_wake(@meter.slot)
+  prime_slot = @meter.schedule.next_wake(@meter.slot)
+  booked_slot = @diary.first_booked_slot() else return prime_slot
+  min(prime_slot, max(booked_slot, @meter.slot + 1))
 }
 
 // Returns whether the radio wakes.
@@ -43,7 +48,16 @@ pub fn Radio.begin_slot(edit self, slot: Slot) -> Bool {
   claim @meter.awake_slots() == (old @meter).awake_slots() + if result { 1 } else { 0 }
   claim @meter.slot == slot and @meter.budget == old @meter.budget
 
-  @meter.admit(slot, wants_extra: false)
+  wants_extra = @diary.has_affordable_appointment(slot, @meter.savings(slot))
+  @is_awake = @meter.admit(slot, wants_extra)
+  @is_awake
+}
+
+// Returns the appointments that have now been missed.
+pub fn Radio.end_slot(edit self) -> List<Miss> {
+  require @meter.slot >= 1
+
+  @diary.settle(@meter.slot, replace(edit @is_awake, false), @directory)
 }
 
 pub fn Radio.packet(self, now: Duration) -> Packet {
@@ -53,9 +67,12 @@ pub fn Radio.packet(self, now: Duration) -> Packet {
   Packet { sender: @id, own }
 }
 
-pub fn Radio.receive(edit self, packet: Packet, now: Duration) {
+// If the radio was waiting for this sender, it returns the purpose of that appointment.
+pub fn Radio.receive(edit self, packet: Packet, now: Duration) -> Purpose? {
   claim @directory.last_heard(packet.sender) is not none
 
   lead = now - packet.own.taken
-  @directory.hear(packet.sender, packet.own.shifted(lead))
+  sender = packet.own.shifted(lead)
+  @directory.hear(packet.sender, sender)
+  @diary.meet(packet.sender, sender, now)
 }

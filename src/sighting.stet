@@ -1,4 +1,5 @@
 // What one radio has learned about when another wakes.
+import ./clock { Slot }
 import ./schedule { Schedule }
 
 // The times are on the clock of whoever holds the sighting.
@@ -12,4 +13,24 @@ pub data Sighting {
 // Returns the same sighting for a clock that's ahead by `lead`.
 pub fn Sighting.shifted(self, lead: Duration) -> Sighting {
   Sighting { ..self, switched_on: @switched_on + lead, taken: @taken + lead }
+}
+
+// A run of the holder's own slots.
+pub data Window { first: Slot, last: Slot } where first <= last
+
+// Returns the first window after `time` that's sure to catch the other radio awake, unless it has
+// restarted or a clock is out of tolerance. It's wider the older the sighting is.
+pub fn Sighting.window_after(self, time: Duration) -> Window {
+  require time >= @taken, time >= 0s
+  claim result.first > clock.slot_at(time)
+
+  var their_slot = clock.slot_at(time - @switched_on)
+  loop {
+    their_slot = @schedule.next_wake(their_slot)
+    middle = @switched_on + clock.start_of(their_slot) + clock.slot_length / 2
+    margin = clock.max_divergence(middle - @taken)
+    if middle - margin > time and clock.slot_at(middle - margin) > clock.slot_at(time) {
+      return Window { first: clock.slot_at(middle - margin), last: clock.slot_at(middle + margin) }
+    }
+  }
 }
