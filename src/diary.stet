@@ -9,7 +9,11 @@ const check_in_interval = 2m
 // for a radio at the edge of range. After that, the radio gives up.
 const retry_pauses: List<Duration> = [0s, 15s, 1m]
 
-pub type Purpose = check_in
+// A neighbor's neighbor may be out of range for good. So after giving up on a radio, introductions
+// to it are ignored for this long.
+const rest_after_giving_up = 3m
+
+pub type Purpose = check_in | introduction
 
 pub data Appointment {
   purpose: Purpose,
@@ -21,9 +25,11 @@ pub data Appointment {
 pub type Failure = unanswered | unaffordable
 pub data Miss { peer: RadioId, appointment: Appointment, failure: Failure }
 
-pub type Diary { booked: Map<RadioId, Appointment> }
+data LastTry { boot: Size, at: Duration }
 
-pub fn Diary.new() -> Diary { Diary { booked: Map() } }
+pub type Diary { booked: Map<RadioId, Appointment>, gave_up: Map<RadioId, LastTry> }
+
+pub fn Diary.new() -> Diary { Diary { booked: Map(), gave_up: Map() } }
 
 fn appointment(purpose: Purpose, peer: Sighting, after: Duration, misses: Size = 0) -> Appointment {
   Appointment { purpose, boot: peer.boot, window: peer.window_after(after), earlier_misses: misses }
@@ -39,9 +45,24 @@ pub fn Diary.first_booked_slot(self) -> Slot? {
   earliest
 }
 
-// It's only worth waking if the savings can pay for the rest of the window.
-pub fn Diary.has_affordable_appointment(self, slot: Slot, savings: Int) -> Bool {
-  @booked.any((_, booking) => booking.window.first <= slot and booking.window.last - slot < savings)
+// Whether an appointment for this purpose is due. It's only worth waking for one if the savings can
+// pay for the rest of its window.
+pub fn Diary.can_afford(self, purpose: Purpose, slot: Slot, savings: Int) -> Bool {
+  @booked.any((_, booking) => {
+    window = booking.window
+    window.first <= slot and booking.purpose == purpose and window.last - slot < savings
+  })
+}
+
+// Books a visit to a radio that there's news of, unless there's a good appointment with it already.
+pub fn Diary.follow_up(edit self, peer: RadioId, sighting: Sighting, now: Duration) {
+  if @booked.get(peer) is some(booking) {
+    if booking.boot == sighting.boot { return }
+  } else if @gave_up.get(peer) is some(last) {
+    if last.boot == sighting.boot and now < last.at + rest_after_giving_up { return }
+  }
+
+  @booked[peer] = appointment(:introduction, sighting, now)
 }
 
 // Books the next check-in with a radio that was just heard. If an appointment with it was under
@@ -76,6 +97,7 @@ pub fn Diary.settle(edit self, slot: Slot, was_awake: Bool, known: Directory) ->
       @booked[miss.peer] = appointment(missed.purpose, sighting, after, missed.earlier_misses + 1)
     } else {
       _ = @booked.swap_remove(miss.peer)
+      @gave_up[miss.peer] = LastTry { boot: missed.boot, at: clock.start_of(slot + 1) }
     }
   }
 

@@ -2,10 +2,17 @@
 import ./sighting { Sighting }
 
 pub type RadioId = Size
-pub type Standing = heard(at: Duration)
+pub type Standing = heard(at: Duration) | introduced(introducer: RadioId)
 pub data Entry { standing: Standing, sighting: Sighting }
 
-pub type Directory { pub readonly entries: Map<RadioId, Entry> }
+pub type Directory {
+  pub readonly entries: Map<RadioId, Entry>,
+  senders: ProofOnly<List<RadioId>> = proof_only([]),  // the sender of every packet so far
+}
+  // A radio known only through an introduction is never listed as directly heard.
+  claim every id, entry in @entries {
+    if entry.standing is :heard(_) { @senders.has(id) }
+  }
 
 pub fn Directory.new() -> Directory {
   claim result.entries.is_empty()
@@ -17,10 +24,39 @@ pub fn Directory.new() -> Directory {
 pub fn Directory.last_heard(self, id: RadioId) -> Duration? {
   match (try @entries.get(id)).standing {
     :heard(at) => at
+    :introduced(_) => none
   }
 }
 
 // Records a packet that came from `sender` itself.
 pub fn Directory.hear(edit self, sender: RadioId, sighting: Sighting) {
   @entries[sender] = Entry { standing: :heard(sighting.taken), sighting }
+  @senders = proof_only(@senders + [sender])
+}
+
+// Records what `introducer` says of another radio, and returns whether that was news.
+pub fn Directory.introduce(
+  edit self,
+  id: RadioId,
+  sighting: Sighting,
+  introducer: RadioId,
+) -> Bool {
+  claim every any_id: RadioId { @last_heard(any_id) == (old self).last_heard(any_id) }
+  claim @entries.has(id) and if result { @entries[id].sighting == sighting }
+
+  // Old news never replaces newer news.
+  claim if (old @entries).get(id) is some(before) {
+    now = @entries[id].sighting
+    now.boot >= before.sighting.boot
+      and (now.boot > before.sighting.boot or now.taken >= before.sighting.taken)
+  }
+
+  if edit @entries.get(id) is some(entry) {
+    if not sighting.is_newer_than(entry.sighting) { return false }
+    entry.sighting = sighting
+  } else {
+    @entries[id] = Entry { standing: :introduced(introducer), sighting }
+  }
+
+  true
 }

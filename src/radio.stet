@@ -11,7 +11,12 @@ import ./schedule { Budget }
 import ./sighting { Sighting }
 
 // A packet's times are on its sender's clock, which showed `own.taken` when it was sent.
-pub data Packet { sender: RadioId, own: Sighting }
+pub data Packet { sender: RadioId, own: Sighting, introductions: List<Introduction> = [] }
+pub data Introduction { id: RadioId, sighting: Sighting }
+
+// A radio introduces only those that it has heard for itself this recently. So rumors of a radio
+// that has left die out.
+const introduces_for = 5m
 
 pub type Radio {
   pub readonly id: RadioId,
@@ -20,6 +25,7 @@ pub type Radio {
   pub readonly directory: Directory,
   diary: Diary,
   is_awake: Bool = false,
+  check_in_slots: Size = 0,  // the extra slots that were spent on check-ins
 }
 
 // Switches a radio on. Its count of restarts is all that it remembers from before.
@@ -48,9 +54,19 @@ pub fn Radio.begin_slot(edit self, slot: Slot) -> Bool {
   claim @meter.awake_slots() == (old @meter).awake_slots() + if result { 1 } else { 0 }
   claim @meter.slot == slot and @meter.budget == old @meter.budget
 
-  wants_extra = @diary.has_affordable_appointment(slot, @meter.savings(slot))
-  @is_awake = @meter.admit(slot, wants_extra)
+  purpose = @reason_for_extra_slot(slot)
+  @is_awake = @meter.admit(slot, wants_extra: purpose is not none)
+  if purpose == :check_in { @check_in_slots += 1 }
   @is_awake
+}
+
+// Check-ins get at most half of what's earned, so a crowded camp can still afford to greet a party.
+fn Radio.reason_for_extra_slot(self, slot: Slot) -> Purpose? {
+  if @meter.schedule.wakes_in(slot) { return none }
+  savings = @meter.savings(slot)
+  if @diary.can_afford(:introduction, slot, savings) { return :introduction }
+  left_for_check_ins = min(savings, @meter.earned(slot) / 2 - @check_in_slots)
+  if @diary.can_afford(:check_in, slot, left_for_check_ins) { :check_in } else { none }
 }
 
 // Returns the appointments that have now been missed.
@@ -64,15 +80,38 @@ pub fn Radio.packet(self, now: Duration) -> Packet {
   claim result.sender == @id
 
   own = Sighting { boot: @boot, schedule: @meter.schedule, switched_on: 0s, taken: now }
-  Packet { sender: @id, own }
+  introductions = @directory.entries.filter_map((id, entry) => {
+    :heard(at) = entry.standing else return none
+    if now - at <= introduces_for { Introduction { id, sighting: entry.sighting } } else { none }
+  })
+
+  Packet { sender: @id, own, introductions }
 }
 
 // If the radio was waiting for this sender, it returns the purpose of that appointment.
 pub fn Radio.receive(edit self, packet: Packet, now: Duration) -> Purpose? {
   claim @directory.last_heard(packet.sender) is not none
 
+  // Nobody but the sender is listed as heard because of this packet, whatever it says.
+  claim every other: RadioId {
+    other == packet.sender or @directory.last_heard(other) == (old @directory).last_heard(other)
+  }
+
   lead = now - packet.own.taken
   sender = packet.own.shifted(lead)
   @directory.hear(packet.sender, sender)
+  for introduction in packet.introductions {
+    invariant @directory.last_heard(packet.sender) is not none
+    invariant every other: RadioId {
+      other == packet.sender or @directory.last_heard(other) == (old @directory).last_heard(other)
+    }
+
+    if introduction.id == @id { continue }
+    sighting = introduction.sighting.shifted(lead)
+    if @directory.introduce(introduction.id, sighting, introducer: packet.sender) {
+      @diary.follow_up(introduction.id, sighting, now)
+    }
+  }
+
   @diary.meet(packet.sender, sender, now)
 }

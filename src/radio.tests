@@ -2,6 +2,7 @@ import ./diary { Failure }
 
 const ana = 0
 const ben = 1
+const cat = 2
 
 test "a radio that's alone wakes on its primes" {
   var radio = Radio(ana, boot: 0, budget: 100), wakes = List<Int>()
@@ -71,4 +72,65 @@ test "a radio with no savings sleeps through its check-ins" {
 
   expect misses.size == 4 and misses.all(((_, miss)) => miss.failure == Failure.unaffordable)
   expect radio.meter.extra_slots == 0
+}
+
+// A packet in which Ben introduces Cat, whom he has only just heard.
+fn ben_introduces_cat(now: Duration, boot: Size = 0, cat_clock: Duration = 4s) -> Packet {
+  var radio = Radio(ben, boot: 0, budget: 100)
+  _ = radio.receive(Radio(cat, boot: boot, budget: 100).packet(cat_clock), now)
+  radio.packet(now)
+}
+
+fn Radio.visits_to_cat(edit self, until: Duration) -> List<Int> {
+  @run_alone(until).filter(((_, miss)) => miss.peer == cat).map(((second, _)) => second)
+}
+
+test "an introduced radio is visited at its next wake, and only then listed as heard" {
+  var radio = ana_after_meeting(100)
+  _ = radio.receive(ben_introduces_cat(100s), now: 10s)
+  expect radio.directory.entries[cat].standing == :introduced(ben)
+
+  // Cat was switched on at 6 s on Ana's clock, and will wake 5.01 s after that.
+  _ = radio.run_alone(11s)
+  expect radio.next_wake() == 1_102 and radio.begin_slot(1_102)
+  expect radio.directory.last_heard(cat) is none
+  expect radio.receive(Radio(cat, boot: 0, budget: 100).packet(5.01s), 11.01s) == :introduction
+  expect radio.directory.last_heard(cat) == 11.01s
+}
+
+test "a radio passes on only those that it heard itself in the last five minutes" {
+  var radio = ana_after_meeting(100)
+  _ = radio.receive(ben_introduces_cat(10s), now: 10s)
+
+  expect radio.packet(310s).introductions.map(other => other.id) == [ben]
+  expect radio.packet(311s).introductions.is_empty()
+}
+
+test "a radio isn't introduced to itself" {
+  var radio = Radio(cat, boot: 0, budget: 100)
+  _ = radio.receive(ben_introduces_cat(10s), now: 4s)
+  expect radio.directory.entries.keys() == [ben]
+}
+
+test "news of a restart moves the appointment, and older news doesn't move it back" {
+  var radio = ana_after_meeting(100)
+  _ = radio.receive(Radio(cat, boot: 0, budget: 100).packet(10s), now: 10s)
+  _ = radio.receive(ben_introduces_cat(10s, boot: 1, cat_clock: 1s), now: 10s)
+  _ = radio.receive(ben_introduces_cat(10s, boot: 0), now: 10.005s)
+
+  expect radio.directory.entries[cat].sighting.switched_on == 9s
+  expect radio.directory.last_heard(cat) == 10s
+  expect radio.visits_to_cat(12s) == [11, 11]
+}
+
+test "after giving up on a radio, introductions to it are ignored for three minutes" {
+  var radio = ana_after_meeting(100)
+  _ = radio.receive(ben_introduces_cat(10s), now: 10s)
+  expect radio.visits_to_cat(200s).size == 4
+
+  _ = radio.receive(ben_introduces_cat(200s), now: 200s)
+  expect radio.visits_to_cat(300s).is_empty()
+
+  _ = radio.receive(ben_introduces_cat(300s), now: 300s)
+  expect radio.visits_to_cat(1h).size == 4
 }

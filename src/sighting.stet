@@ -15,6 +15,10 @@ pub fn Sighting.shifted(self, lead: Duration) -> Sighting {
   Sighting { ..self, switched_on: @switched_on + lead, taken: @taken + lead }
 }
 
+pub fn Sighting.is_newer_than(self, other: Sighting) -> Bool {
+  @boot > other.boot or (@boot == other.boot and @taken > other.taken)
+}
+
 // A run of the holder's own slots.
 pub data Window { first: Slot, last: Slot } where first <= last
 
