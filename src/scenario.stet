@@ -1,0 +1,61 @@
+// What happens in a run: who carries which radio, where they walk, and what goes wrong.
+import ./movement { Route, Span }
+import ./schedule { Budget }
+
+// The chance that a packet is lost, in hundredths of a percent.
+pub type Loss = Int where 0 <= it <= certain_loss
+pub const certain_loss = 10_000
+
+// How fast a clock runs, in parts per million. At -1,000,000 it would stand still.
+pub type Drift = Int where -1_000_000 < it < 1_000_000
+
+pub data Scenario {
+  length: Duration,
+  range: Size,  // in meters
+  seed: Int,
+  loss: Loss,
+  storms: List<Storm>,
+  parties: List<Party>,
+  radios: List<Setup>,  // a radio's id is its place in this list
+}
+
+pub data Storm { during: Span, loss: Loss }
+pub data Party { name: Text, route: Route }
+
+pub data Setup {
+  name: Text,
+  party: Size,
+  budget: Budget,
+  drift: Drift = 0,
+  switched_on: Duration? = none,  // if there's none, it's drawn from the seed
+  restarts: List<Restart> = [],
+}
+
+pub data Restart { at: Duration, downtime: Duration }
+
+// Where storms overlap, the one that's listed last applies.
+pub fn Scenario.loss_at(self, time: Duration) -> Loss {
+  @storms.last_where(storm => storm.during.has(time))?.loss else @loss
+}
+
+// Returns the spans before `end` in which the radio runs without a restart.
+pub fn Setup.lives(self, switched_on: Duration, end: Duration) -> List<Span> {
+  var lives = List<Span>(), from = switched_on
+  for restart in @restarts.sorted_by(restart => restart.at) {
+    to = min(restart.at, end)
+    if from < to { lives.push(Span { from, to }) }
+    from = max(from, restart.at + restart.downtime)
+  }
+
+  if from < end { lives.push(Span { from, to: end }) }
+  lives
+}
+
+test "restarts may be out of order, overlap, or fall outside the run" {
+  restarts = [(50s, 0s), (2s, 1s), (20s, 10s), (25s, 1s), (2h, 0s)].map(
+    ((at, downtime)) => Restart { at, downtime }
+  )
+  radio = Setup { name: "ana", party: 0, budget: 100, restarts }
+  expect radio.lives(5s, 1m)
+    == [Span { from: 5s, to: 20s }, Span { from: 30s, to: 50s }, Span { from: 50s, to: 1m }]
+}

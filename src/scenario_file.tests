@@ -1,0 +1,73 @@
+const every_kind_of_line = """
+  run 1h30m  # a comment
+  range 300
+  seed -7
+  loss 2.5%
+  loss 100% from 10m to 20m
+
+  party camp
+    at 0s 0 0
+  party ridge
+    radio ana drift -40 budget 0.5% on 3s
+    at 5m 900 -20
+    at 1h 0 0
+  restart ana at 30m for 1m
+  restart ana at 40m
+  """
+
+test "every kind of line is read" {
+  plan = parse(every_kind_of_line)
+  expect (plan.length, plan.range, plan.seed) == (90m, 300, -7)
+  expect [9m, 10m, 20m].map(at => plan.loss_at(at)) == [250, 10_000, 250]
+  expect plan.parties.map(party => party.name) == ["camp", "ridge"]
+  expect plan.parties[1].route[0] == Waypoint { time: 5m, place: Point { x: 900.0, y: -20.0 } }
+
+  restarts = [Restart { at: 30m, downtime: 1m }, Restart { at: 40m, downtime: 0s }]
+  expect plan.radios
+    == [Setup { name: "ana", party: 1, budget: 50, drift: -40, switched_on: 3s, restarts }]
+}
+
+const mistakes: List<(Text, Problem)> = [
+  ("walk 5", :unknown_line),
+  ("run 0s", :bad_run),
+  ("run 2h", :repeated_setting),
+  ("range -1", :bad_range),
+  ("seed x", :bad_seed),
+  ("loss 5% from 1m", :bad_loss),
+  ("loss 5% from 1m to 1m", :out_of_order),
+  ("loss 100.01%", :bad_chance),
+  ("party base camp", :bad_party),
+  ("party camp", :repeated_name),
+  ("party ridge", :no_waypoint),
+  ("at 1m 0 0", :out_of_order),
+  ("at 2m 0.5 0", :bad_waypoint),
+  ("at -1s 0 0", :bad_time),
+  ("at 101y 0 0", :bad_time),
+  ("radio ana budget 1%", :repeated_name),
+  ("radio ben", :bad_radio),
+  ("radio ben budget 1% drift", :bad_radio),
+  ("radio ben budget 0%", :bad_budget),
+  ("radio ben budget 0.015%", :bad_budget),
+  ("radio ben budget 1", :bad_budget),
+  ("radio ben budget 1% drift -1000000", :bad_drift),
+  ("restart ana", :bad_restart),
+  ("restart ben at 1m", :unknown_radio),
+]
+
+test "a mistake is reported with its line" {
+  (line, problem) = each(mistakes)
+  text = "run 1h\nrange 9\nparty camp\nat 1m 0 0\nradio ana budget 1%\n{line}"
+  expect parse(text) fails Invalid { line: 6, problem: found } and found == problem
+}
+
+expect parse("") fails Invalid { line: none, problem: :no_run }
+expect parse("run 1h") fails Invalid { line: none, problem: :no_range }
+expect parse("radio ana budget 1%") fails Invalid { line: 1, problem: :no_party }
+expect parse("at 0s 0 0") fails Invalid { line: 1, problem: :no_party }
+
+test "damaged text is read or refused, without a panic" (position: u16, new_byte: u8?) {
+  var input = copy every_kind_of_line.bytes
+  index = Int(position) % input.size
+  if new_byte is some(byte) { input[index] = byte } else { input.truncate(index) }
+  _ = parse(input.utf8_lossy()) catch _ { return }
+}
