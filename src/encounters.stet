@@ -1,0 +1,72 @@
+// The simulator's record of when each pair of radios could have met, and when they did.
+import ./directory { RadioId }
+import ./movement { Span }
+import ./scenario { Scenario }
+
+// Why two radios were awake together. With `chance`, one was waiting for somebody else.
+pub table Means | title: Str {
+  primes        | "primes"
+  introduction  | "introduction"
+  check_in      | "check-in"
+  chance        | "chance"
+}
+
+pub data Discovery { delay: Duration, means: Means }
+
+// An unbroken time in which two radios are both switched on and in range. They have found each
+// other once each has heard the other during it.
+pub data Encounter {
+  low: RadioId,
+  high: RadioId,
+  during: Span,
+  low_has_heard: Bool = false,
+  high_has_heard: Bool = false,
+  discovery: Discovery? = none,
+} where low < high
+
+pub fn Encounter.record(edit self, listener: RadioId, time: Duration, means: Means) {
+  require listener == @low or listener == @high
+
+  if listener == @low { @low_has_heard = true } else { @high_has_heard = true }
+  if @low_has_heard and @high_has_heard and @discovery is none {
+    @discovery = Discovery { delay: time - @during.from, means }
+  }
+}
+
+pub data Link { encounters: List<Encounter>, last_loss: Duration? = none }
+
+pub fn Link.encounter_at(self, time: Duration) -> edit Encounter? {
+  index = @encounters.partition_point(encounter => encounter.during.to <= time)
+  if index < @encounters.size and @encounters[index].during.has(time) {
+    @encounters[index]
+  } else {
+    none
+  }
+}
+
+// Each radio has a row, with a link to each radio that has a lower id.
+pub type Links { rows: List<List<Link>> }
+
+// `lives` has the spans in which each radio runs.
+pub fn Links.new(plan: Scenario, lives: [List<Span>]) -> Links {
+  in_range = plan.parties.map(a => {
+    plan.parties.map(b => movement.times_in_range(a.route, b.route, F64(plan.range), plan.length))
+  })
+
+  rows = List.filled_by(plan.radios.size, high => List.filled_by(high, low => {
+    near = in_range[plan.radios[low].party][plan.radios[high].party]
+    spans = movement.common(near, movement.common(lives[low], lives[high]))
+    Link { encounters: spans.map(during => Encounter { low, high, during }) }
+  }))
+
+  Links { rows }
+}
+
+pub fn Links.between(self, a: RadioId, b: RadioId) -> edit Link { @rows[max(a, b)][min(a, b)] }
+
+// Returns every encounter, in the order in which they began.
+pub fn Links.encounters(self) -> List<Encounter> {
+  var all = @rows.flat_map(row => row.flat_map(link => link.encounters))
+  all.sort_by(encounter => (encounter.during.from, encounter.low, encounter.high))
+  all
+}
