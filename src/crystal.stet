@@ -1,0 +1,26 @@
+// Converts between the run's true time and what one radio's drifting clock shows.
+import ./scenario { Drift }
+
+pub data Crystal { switched_on: Duration, drift: Drift }
+
+pub fn Crystal.shows(self, time: Duration) -> Duration {
+  elapsed = (time - @switched_on).micros()
+  shown = elapsed.mul_div(1_000_000 + @drift, 1_000_000, :floor) else panic("a run is under 100y")
+  shown * 1us
+}
+
+// Returns the first true time at which the clock shows `reading` or more.
+pub fn Crystal.reaches(self, reading: Duration) -> Duration {
+  elapsed = reading.micros().mul_div(1_000_000, 1_000_000 + @drift, :ceiling)
+    else panic("a radio never plans more than minutes ahead")
+  @switched_on + elapsed * 1us
+}
+
+expect Crystal { switched_on: 5s, drift: 50 }.shows(1005s) == 1000.05s
+
+test "reaches finds the first microsecond with that reading" (drift: Drift, micros: u32) {
+  crystal = Crystal { switched_on: 5s, drift }
+  reading = Int(micros) * 1us
+  time = crystal.reaches(reading)
+  expect crystal.shows(time - 1us) < reading <= crystal.shows(time)
+}

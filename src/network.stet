@@ -1,0 +1,223 @@
+// Runs a scenario's radios on a simulated network. Only this side knows the true time, who is in
+// range and which packets were lost.
+import random
+import ./clock { Slot }
+import ./crystal { Crystal }
+import ./diary { Miss, Purpose }
+import ./directory { Directory, RadioId }
+import ./encounters { Encounter, Links, Means }
+import ./movement { Span }
+import ./radio { Packet, Radio }
+import ./scenario { Scenario, Setup }
+import ./schedule { Schedule }
+
+// Unless the scenario says when, radios are switched on at random during this time.
+const switch_on_period = 1m
+
+// What became of an appointment.
+pub table Fate | title: Str {
+  kept         | "kept"
+  out_of_range | "out of range"
+  packet_lost  | "packet lost"
+  restarted    | "off or restarted"
+  drifted      | "clock drift"
+  unaffordable | "over budget"
+}
+
+// A radio's totals, over all its restarts.
+pub data Usage {
+  on: Duration = 0s,
+  awake: Duration = 0s,
+  prime_slots: Size = 0,
+  extra_slots: Size = 0,
+}
+
+// A radio that's off at the end of the run has no directory.
+pub data RadioResult { schedule: Schedule, usage: Usage, directory: Directory? }
+
+pub data Results {
+  radios: List<RadioResult>,
+  encounters: List<Encounter>,
+  appointments: Map<(Purpose, Fate), Int>,
+}
+
+// A radio and its hardware. Its count of restarts is the index of its current life.
+data Station { radio: Radio, lives: List<Span>, usage: Usage = Usage {}, setup: Setup }
+
+fn Station.life(self) -> Span { @lives[@radio.boot] }
+
+fn Station.crystal(self) -> Crystal { Crystal { switched_on: @life().from, drift: @setup.drift } }
+
+fn Station.start_of(self, slot: Slot) -> Duration { @crystal().reaches(clock.start_of(slot)) }
+
+fn Station.is_in_prime_slot(self) -> Bool { @radio.meter.schedule.wakes_in(@radio.meter.slot) }
+
+// The edge of a slot. Each running radio has exactly one of these pending.
+data Event { time: Duration, begins: Bool, id: RadioId, slot: Slot }
+
+// At the same instant ends come first, so slots that only touch don't overlap.
+fn comes_first(a: Event, b: Event) -> Bool { (a.time, a.begins, a.id) < (b.time, b.begins, b.id) }
+
+type Network {
+  plan: Scenario,
+  carries_introductions: Bool,
+  stations: List<Station>,
+  links: Links,
+  losses: random.Rng,
+  events: Heap<Event> = Heap(),
+  awake: List<RadioId> = [],
+  appointments: Map<(Purpose, Fate), Int> = Map(),
+}
+
+pub fn run(plan: Scenario, introductions: Bool = true) -> Results {
+  var network = Network(plan, introductions)
+  while network.events.pop(comes_first) is some(event) {
+    if event.begins { network.begin_slot(event) } else { network.end_slot(event) }
+  }
+
+  network.results()
+}
+
+fn Network.new(plan: Scenario, carries_introductions: Bool) -> Network {
+  var switches = random.stream(plan.seed, 0), stations = List<Station>()
+  for id, setup in plan.radios {
+    drawn = switches.below(switch_on_period.micros()) * 1us
+    lives = setup.lives(setup.switched_on else drawn, plan.length)
+    stations.push(Station { radio: Radio(id, boot: 0, budget: setup.budget), lives, setup })
+  }
+
+  links = Links(plan, stations.map(station => station.lives))
+  losses = random.stream(plan.seed, 1)
+  var network = Network { plan, carries_introductions, stations, links, losses }
+  for id in 0..plan.radios.size {
+    if not network.stations[id].lives.is_empty() { network.sleep(id) }
+  }
+
+  network
+}
+
+// Lets a radio sleep until it next has something to do, restarting it if its life ends first.
+fn Network.sleep(edit self, id: RadioId) {
+  edit station = @stations[id]
+  loop {
+    slot = station.radio.next_wake()
+    time = station.start_of(slot)
+    if time < station.life().to {
+      @events.push(Event { time, begins: true, id, slot }, comes_first)
+      return
+    }
+
+    station.usage.on += station.life().length()
+    station.usage.prime_slots += station.radio.meter.prime_slots
+    station.usage.extra_slots += station.radio.meter.extra_slots
+    boot = station.radio.boot + 1
+    if boot == station.lives.size { return }
+    station.radio = Radio(id, boot, station.setup.budget)
+  }
+}
+
+fn Network.begin_slot(edit self, event: Event) {
+  edit station = @stations[event.id]
+  end = min(station.start_of(event.slot + 1), station.life().to)
+  @events.push(Event { ..event, time: end, begins: false }, comes_first)
+  if not station.radio.begin_slot(event.slot) { return }
+
+  station.usage.awake += end - event.time
+  @broadcast(event.id, event.time)
+  @awake.push(event.id)
+}
+
+fn Network.end_slot(edit self, event: Event) {
+  @awake.retain(id => id != event.id)
+
+  // If the power went during the slot, its appointments were neither kept nor missed.
+  if event.time < @stations[event.id].life().to {
+    for miss in @stations[event.id].radio.end_slot() {
+      @appointments.increment((miss.appointment.purpose, @explain(event.id, miss, event.time)))
+    }
+  }
+
+  @sleep(event.id)
+}
+
+// Every radio that's awake and in range may hear the broadcast, and each that does replies.
+fn Network.broadcast(edit self, caller: RadioId, time: Duration) {
+  listeners = @awake.filter(id => @links.between(caller, id).encounter_at(time) is not none)
+  if listeners.is_empty() { return }
+
+  call = @packet_from(caller, time)
+  for listener in listeners {
+    if @loses_packet(caller, listener, time) { continue }
+    var kept = @deliver(call, listener, time)
+    is_answered = not @loses_packet(listener, caller, time)
+    if is_answered {
+      kept_by_caller = @deliver(@packet_from(listener, time), caller, time)
+      kept = kept else kept_by_caller
+    }
+
+    means = @means(caller, listener, kept)
+    edit encounter =
+      @links.between(caller, listener).encounter_at(time) else panic("a listener is in range")
+    encounter.record(listener, time, means)
+    if is_answered { encounter.record(caller, time, means) }
+  }
+}
+
+fn Network.packet_from(self, sender: RadioId, time: Duration) -> Packet {
+  station = @stations[sender]
+  var packet = station.radio.packet(station.crystal().shows(time))
+  if not @carries_introductions { packet.introductions.clear() }
+  packet
+}
+
+fn Network.loses_packet(edit self, sender: RadioId, receiver: RadioId, time: Duration) -> Bool {
+  is_lost = @losses.below(scenario.certain_loss) < @plan.loss_at(time)
+  if is_lost { @links.between(sender, receiver).last_loss = time }
+  is_lost
+}
+
+// Returns the purpose of the appointment that the packet kept, if it kept one.
+fn Network.deliver(edit self, packet: Packet, receiver: RadioId, time: Duration) -> Purpose? {
+  edit station = @stations[receiver]
+  kept = station.radio.receive(packet, station.crystal().shows(time))
+  if kept is some(purpose) { @appointments.increment((purpose, Fate.kept)) }
+  kept
+}
+
+fn Network.means(self, a: RadioId, b: RadioId, kept: Purpose?) -> Means {
+  if @stations[a].is_in_prime_slot() and @stations[b].is_in_prime_slot() { return :primes }
+  match kept {
+    some(:introduction) => :introduction
+    some(:check_in) => :check_in
+    none => :chance
+  }
+}
+
+// Says why an appointment that ended at `time` was missed, which the radio itself can't know.
+fn Network.explain(self, id: RadioId, miss: Miss, time: Duration) -> Fate {
+  if miss.failure is :unaffordable { return :unaffordable }
+
+  opened = @stations[id].start_of(miss.appointment.window.first)
+  link = @links.between(id, miss.peer)
+  if link.last_loss is some(loss) and loss >= opened { return :packet_lost }
+  if @stations[miss.peer].lives[miss.appointment.boot].to < time { return :restarted }
+  stayed_in_range = link.encounter_at(opened) is some(encounter) and time <= encounter.during.to
+  if stayed_in_range { :drifted } else { :out_of_range }
+}
+
+fn Network.results(self) -> Results {
+  radios = @stations.map(station => {
+    is_on = station.lives.last()?.to == @plan.length
+    RadioResult {
+      schedule: station.radio.meter.schedule,
+      usage: station.usage,
+      directory: if is_on { station.radio.directory } else { none },
+    }
+  })
+
+  Results { radios, encounters: @links.encounters(), appointments: @appointments }
+}
+
+pub fn Results.count(self, purpose: Purpose, fate: Fate) -> Int {
+  @appointments.get((purpose, fate)) else 0
+}
