@@ -1,3 +1,4 @@
+import ./bound
 import ./scenario_file
 
 fn run_text(text: Str, introductions: Bool = true) -> Results {
@@ -93,3 +94,98 @@ fn newcomer_wait(results: Results) -> Duration {
 
   delays.max() else panic("she reaches the camp")
 }
+
+// Generated expeditions last ten minutes, on a line that's a few ranges long. The budgets are high
+// enough for many bounds to pass in that time.
+type QuickBudget = Int where 100 <= it <= 2_000
+type Second = Int where 0 <= it <= 600
+type TolerableDrift = Int where -50 <= it <= 50
+
+data Walker {
+  budget: QuickBudget,
+  drift: TolerableDrift,
+  places: [u8; 3],
+  restart: (Second, Second)?,
+}
+
+data Expedition { walkers: [Walker; 4], seed: u16 }
+
+fn Expedition.plan(self, loss: scenario.Loss, drift_times: Int) -> Scenario {
+  var text = "run 10m\nrange 100\nseed {@seed}\n"
+  for id, walker in @walkers {
+    text += "party p{id}\nradio r{id} budget 1% drift {walker.drift * drift_times}\n"
+    for stop, x in walker.places { text += "at {stop * 5}m {x} 0\n" }
+    if walker.restart is some((at, downtime)) { text += "restart r{id} at {at}s for {downtime}s\n" }
+  }
+
+  var plan = Scenario { ..scenario_file.parse(text), loss }
+  for id, walker in @walkers { plan.radios[id].budget = walker.budget }
+  plan
+}
+
+test "without loss or drift, radios in range meet within their bound" (expedition: Expedition) {
+  results = run(expedition.plan(loss: 0, drift_times: 0), introductions: each(true, false))
+  for encounter in results.encounters {
+    limit =
+      bound.as_time(results.radios[encounter.low].schedule, results.radios[encounter.high].schedule)
+
+    expect (encounter.discovery?.delay else encounter.during.length() - 1us) < limit
+  }
+}
+
+test "no radio is awake for more than its budget" (expedition: Expedition, loss: scenario.Loss) {
+  plan = expedition.plan(loss, drift_times: each(1, 1_000))
+  for id, result in run(plan).radios {
+    expect result.usage.awake * 10_000 <= result.usage.on * plan.radios[id].budget
+  }
+}
+
+test "drift within tolerance misses no appointment" (expedition: Expedition, loss: scenario.Loss) {
+  expect run(expedition.plan(each(0, loss), drift_times: 1)).total(:drifted) == 0
+}
+
+test "a radio is listed as heard only if it was heard in range" (
+  expedition: Expedition,
+  loss: scenario.Loss,
+) {
+  results = run(expedition.plan(loss, drift_times: 1))
+  for id, result in results.radios {
+    known = result.directory else continue
+    for other, entry in known.entries {
+      if entry.standing is :introduced(_) { continue }
+      expect results.encounters.any(one => {
+        (one.low == id and one.high == other and one.low_has_heard)
+          or (one.high == id and one.low == other and one.high_has_heard)
+      })
+    }
+  }
+}
+
+test "a run can be repeated exactly" (expedition: Expedition, loss: scenario.Loss) {
+  plan = expedition.plan(loss, drift_times: 1)
+  (first, second) = (run(plan), run(plan))
+  expect first.encounters == second.encounters and first.appointments == second.appointments
+  expect first.radios.map(one => one.usage) == second.radios.map(one => one.usage)
+}
+
+// A budget of 22% gives the primes 11 and 13, so these offsets cover a whole period of both, with
+// slots that line up and slots that don't.
+test "for every offset between two clocks, they meet as soon as both are awake" {
+  for offset_ms in 0..1_500 by 5 {
+    var ms = offset_ms
+    while not (is_awake_at(ms) and is_awake_at(ms - offset_ms)) { ms += 1 }
+
+    results = run_text("""
+      run 10s
+      range 0
+      party camp
+        at 0s 0 0
+        radio ana budget 22% on 0s
+        radio ben budget 22% on {offset_ms}ms
+      """)
+    expect results.encounters[0].discovery?.delay == Duration.from_ms(ms - offset_ms)
+    expect ms - offset_ms < 11 * 13 * 10
+  }
+}
+
+fn is_awake_at(ms: Int) -> Bool { (ms / 10 + 1) % 11 == 0 or (ms / 10 + 1) % 13 == 0 }
