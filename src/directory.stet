@@ -28,6 +28,17 @@ pub fn Directory.last_heard(self, id: RadioId) -> Duration? {
   }
 }
 
+pub fn Directory.heard(self) -> List<RadioId> {
+  claim every id in result { @senders.has(id) }
+  claim every id: RadioId { result.has(id) == (@last_heard(id) is not none) }
+
+  @entries.keys().filter(id => @last_heard(id) is not none)
+}
+
+pub fn Directory.only_introduced(self) -> List<RadioId> {
+  @entries.keys().filter(id => @last_heard(id) is none)
+}
+
 // Records a packet that came from `sender` itself.
 pub fn Directory.hear(edit self, sender: RadioId, sighting: Sighting) {
   @entries[sender] = Entry { standing: :heard(sighting.taken), sighting }

@@ -12,6 +12,7 @@ data Options {
   file: cli.File?,
   seed: Int?,              // use this seed in place of the scenario's
   no_introductions: Bool,  // don't pass on other radios' schedules, for comparison
+  details: Bool,           // also list every encounter, and whom each radio knows at the end
 }
 
 Options is cli.Cli { file as "SCENARIO" }
@@ -36,7 +37,9 @@ fn main() -> u8 {
 
   if options.seed is some(seed) { plan.seed = seed }
   results = network.run(plan, introductions: not options.no_introductions)
-  output = Report { plan, results }.summary()
+  tables = Report { plan, results }
+  var output = tables.summary()
+  if options.details { output += "\n" + tables.details() }
   io.with_stdout(print => print(output)) catch e { return stop(3, "output was lost: {e}") }
 
   0

@@ -63,6 +63,59 @@ test "the report for a scenario that was worked out by hand" with scenarios {
   })
 }
 
+const small_details = """
+
+  ENCOUNTERS
+  radio  radio  outcome     from       to  delay   bound
+  ana    ben    primes   0:00:00  0:00:10  0.10s   1.43s
+  ana    cat    missed   0:00:01  0:00:03      -  27.61s
+  ben    cat    missed   0:00:01  0:00:03      -  27.61s
+  ana    dev    waiting  0:00:09  0:00:10      -  27.61s
+  ben    dev    waiting  0:00:09  0:00:10      -  27.61s
+
+  NEIGHBORS
+  radio  heard directly  only introduced
+  ana    ben             -
+  ben    ana             -
+  cat    (switched off)
+  dev    -               -
+
+  """
+
+test "the details follow the summary" with scenarios {
+  with_tool(() => {
+    expect run_command("small --details") == CommandResult { stdout: small_summary + small_details }
+  })
+}
+
+const chain = """
+  run 1h
+  range 100
+  party west
+    radio ana budget 2%
+    at 0s -90 0
+  party middle
+    radio ben budget 2%
+    at 0s 0 0
+  party east
+    radio cat budget 2%
+    at 0s 90 0
+  """
+
+const chain_neighbors = """
+  radio  heard directly  only introduced
+  ana    ben             cat
+  ben    ana cat         -
+  cat    ben             ana
+
+  """
+
+test "a radio that's out of range is listed only as introduced" with scenarios {
+  with_tool(() => {
+    expect run_command("--details", input: chain).stdout.ends_with(chain_neighbors)
+  })
+}
+
 test "an encounter that outlasts its bound is reported" with scenarios {
   with_tool(() => {
     report = run_command("", input: small_camp + "\nloss 100%").stdout

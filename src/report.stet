@@ -2,6 +2,7 @@
 import unicode { Align }
 import ./bound
 import ./diary { Purpose }
+import ./directory { Directory, RadioId }
 import ./encounters { Encounter, Means }
 import ./network { Fate, Results, Usage }
 import ./scenario { Scenario }
@@ -15,6 +16,8 @@ pub data Report { plan: read Scenario, results: read Results }
 pub fn Report.summary(self) -> Text {
   [@discovery(), @means(), @appointments(), @energy()].join("\n")
 }
+
+pub fn Report.details(self) -> Text { [@encounters(), @neighbors()].join("\n") }
 
 // Lays out a table whose first `labels` columns hold words, and whose others hold numbers.
 fn section(title: Str, heading: List<Text>, rows: List<List<Text>>, labels: Int = 1) -> Text {
@@ -125,7 +128,54 @@ fn joules(usage: Usage) -> F64 {
   (awake + asleep) / 1000.0
 }
 
+fn Report.encounters(self) -> Text {
+  rows = @results.encounters.map(encounter => {
+    row: List<Text> = [
+      @plan.radios[encounter.low].name,
+      @plan.radios[encounter.high].name,
+      @outcome(encounter),
+      time_of_run(encounter.during.from),
+      time_of_run(encounter.during.to),
+      encounter.discovery.map(found => seconds(found.delay)) else "-",
+      seconds(@bound(encounter)),
+    ]
+    row
+  })
+
+  heading: List<Text> = ["radio", "radio", "outcome", "from", "to", "delay", "bound"]
+  section("ENCOUNTERS", heading, rows, labels: 3)
+}
+
+fn Report.outcome(self, encounter: Encounter) -> Str {
+  if encounter.discovery is some(found) { return found.means.title }
+  if @is_waiting(encounter) { "waiting" } else { "missed" }
+}
+
+fn Report.neighbors(self) -> Text {
+  var rows = List<List<Text>>()
+  for id, setup in @plan.radios {
+    if @results.radios[id].directory is some(known) {
+      rows.push([setup.name, @names(known.heard()), @names(known.only_introduced())])
+    } else {
+      rows.push([setup.name, "(switched off)"])
+    }
+  }
+
+  section("NEIGHBORS", ["radio", "heard directly", "only introduced"], rows, labels: 3)
+}
+
+fn Report.names(self, ids: [RadioId]) -> Text {
+  if ids.is_empty() { "-" } else { ids.sorted().map(id => @plan.radios[id].name).join(" ") }
+}
+
+fn time_of_run(time: Duration) -> Text {
+  total = time.seconds()
+  "{total / 3600}:{(total / 60 % 60).zero_pad(2)}:{(total % 60).zero_pad(2)}"
+}
+
 fn seconds(time: Duration) -> Text { "{time.float_seconds().to_fixed(2)}s" }
+
+expect time_of_run(26h + 3m + 4.9s) == "26:03:04"
 
 expect [50, 90, 100].map(percent => percentile([1s, 2s, 3s, 4s], percent))
   == ["2.00s", "4.00s", "4.00s"]
