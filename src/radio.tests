@@ -134,3 +134,17 @@ test "after giving up on a radio, introductions to it are ignored for three minu
   _ = radio.receive(ben_introduces_cat(300s), now: 300s)
   expect radio.visits_to_cat(1h).size == 4
 }
+
+test "check-ins with a crowd leave half of the savings for introductions" {
+  var radio = ana_after_meeting(100)
+  for id in 10..50 {
+    _ = radio.receive(Radio(id, boot: 0, budget: 100).packet(id * 70ms), now: 10s)
+  }
+
+  expect radio.run_alone(4m).any(((_, miss)) => miss.failure == Failure.unaffordable)
+  expect 0 < radio.meter.extra_slots <= 24  // It has earned 48.
+
+  _ = radio.receive(ben_introduces_cat(4m), now: 4m)
+  visits = radio.run_alone(6m).filter(((_, miss)) => miss.peer == cat)
+  expect visits.size == 4 and visits.all(((_, miss)) => miss.failure == Failure.unanswered)
+}

@@ -71,7 +71,12 @@ pub fn choose(budget: Budget) -> Schedule {
   schedule
 }
 
-pub fn Schedule.wakes_in(self, slot: Int) -> Bool { slot % @small == 0 or slot % @large == 0 }
+pub fn Schedule.wakes_in(self, slot: Int) -> Bool {
+  // The bound's proof counts on exactly these slots.
+  claim result == any prime in [@small, @large] { slot % prime == 0 }
+
+  slot % @small == 0 or slot % @large == 0
+}
 
 // Returns the first waking slot after `slot`.
 pub fn Schedule.next_wake(self, slot: Int) -> Slot {
