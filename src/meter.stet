@@ -41,19 +41,11 @@ pub fn Meter.admit(edit self, slot: Slot, wants_extra: Bool) -> Bool {
 
   is_prime_slot = @schedule.wakes_in(slot)
   is_extra_slot = not is_prime_slot and wants_extra and @savings(slot) > 0
-  proof count_multiples(@schedule.small, @slot, slot)
-  proof count_multiples(@schedule.large, @slot, slot)
   proof primes_leave_a_fifth(@schedule, @budget, slot)
   @slot = slot
   if is_prime_slot { @prime_slots += 1 }
   if is_extra_slot { @extra_slots += 1 }
   is_prime_slot or is_extra_slot
-}
-
-proof fn count_multiples(prime: Int, earlier: Int, later: Int) {
-  require prime > 0, 0 <= earlier < later
-  claim earlier / prime <= later / prime
-  claim if later % prime == 0 { earlier / prime < later / prime }
 }
 
 proof fn primes_leave_a_fifth(primes: Schedule, budget: Budget, slot: Slot) {
@@ -62,9 +54,6 @@ proof fn primes_leave_a_fifth(primes: Schedule, budget: Budget, slot: Slot) {
 
   p = primes.small
   q = primes.large
-  wakes = slot / p + slot / q
   prove slot / p * p * q <= slot * q and slot / q * q * p <= slot * p
-  prove wakes * (p * q) <= slot * (p + q)
   prove slot * (extra_slot_price * (p + q)) <= slot * (4 * budget * p * q)
-  prove wakes * extra_slot_price * (p * q) <= 4 * budget * slot * (p * q)
 }

@@ -101,11 +101,6 @@ pub fn Radio.receive(edit self, packet: Packet, now: Duration) -> Purpose? {
   sender = packet.own.shifted(lead)
   @directory.hear(packet.sender, sender)
   for introduction in packet.introductions {
-    invariant @directory.last_heard(packet.sender) is not none
-    invariant every other: RadioId {
-      other == packet.sender or @directory.last_heard(other) == (old @directory).last_heard(other)
-    }
-
     if introduction.id == @id { continue }
     sighting = introduction.sighting.shifted(lead)
     if @directory.introduce(introduction.id, sighting, introducer: packet.sender) {

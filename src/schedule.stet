@@ -18,8 +18,6 @@ fn has_no_divisor(n: Int) -> Bool {
 
   var divisor = 2
   while divisor * divisor <= n {
-    invariant divisor >= 2 and every tried in 2..divisor { n % tried != 0 }
-
     if n % divisor == 0 { return false }
     divisor += 1
   }

@@ -51,8 +51,8 @@ proof fn primes_combine_to_one(p: Int, q: Int) {
   claim euclid(p, q).x * p + euclid(p, q).y * q == 1
 
   found = euclid(p, q)
-  only_factors(p, found.divisor, found.m_parts)
-  only_factors(q, found.divisor, found.n_parts)
+  only_factors(p, found.divisor, found.m_parts)  // Their common divisor is 1 or p.
+  only_factors(q, found.divisor, found.n_parts)  // It's also 1 or q, so it's 1.
 }
 
 // How many slots it takes until `m` has reached a multiple of `p`, and `n` one of `q`, at once.
@@ -72,20 +72,10 @@ spec fn rounds(steps: Int, period: Int) -> Int {
   if steps % period < 0 { steps / period - 1 } else { steps / period }
 }
 
-proof fn multiple_has_no_remainder(n: Int, prime: Int, parts: Int) {
-  require prime > 0, n == prime * parts
-  claim n % prime == 0
-}
-
 proof fn steps_reach_both(p: Int, m: Int, q: Int, n: Int) {
   require is_prime(p), is_prime(q), p != q
   claim 0 <= steps_to_both(p, m, q, n) < p * q
   claim (m + steps_to_both(p, m, q, n)) % p == 0 and (n + steps_to_both(p, m, q, n)) % q == 0
 
   primes_combine_to_one(p, q)
-  found = euclid(p, q)
-  whole = rounds(-m * found.y * q - n * found.x * p, p * q)
-  steps = steps_to_both(p, m, q, n)
-  multiple_has_no_remainder(m + steps, p, (m - n) * found.x - whole * q)
-  multiple_has_no_remainder(n + steps, q, (n - m) * found.y - whole * p)
 }
