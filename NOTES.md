@@ -20,3 +20,20 @@
 4. An appointment isn't missed because of drift, as long as both clocks are within tolerance.
 5. Old news never replaces newer news, so a schedule from before a restart can't come back.
 6. The same scenario and seed always give the same report.
+
+## Other rules that a user would notice
+- A missed appointment is tried again at the other radio's next wake, then after 15 s, then after a
+  minute. After that the radio gives up, and ignores introductions to that radio for three minutes,
+  unless they say that it has restarted.
+- An appointment is skipped, and counts as missed, if the savings can't pay for its whole window.
+- Check-ins may spend at most half of what's earned for appointments. Introductions may spend it all.
+- A radio stays on the list of those heard after it leaves, until the listener restarts.
+- A reply is heard only by the radio that it answers. The broadcast and the reply are lost
+  independently, so one radio can hear another without being heard.
+- `--no-introductions` keeps the same primes and still checks in.
+- If a missed appointment has several causes, the report gives the first of: over budget, packet lost,
+  off or restarted, out of range, clock drift.
+- Radios in one party are in the same place. Two that are exactly the range apart are in range.
+- Where times of loss overlap, the one that's listed last applies. Overlapping restarts merge, and a
+  `restart` has to come below its radio's line.
+- Times go up to 100 years, which keeps the arithmetic exact.
