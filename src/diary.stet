@@ -50,7 +50,9 @@ pub fn Diary.first_booked_slot(self) -> Slot? {
 pub fn Diary.can_afford(self, purpose: Purpose, slot: Slot, savings: Int) -> Bool {
   @booked.any((_, booking) => {
     window = booking.window
-    window.first <= slot and booking.purpose == purpose and window.last - slot < savings
+    window.first <= slot <= window.last
+      and booking.purpose == purpose
+      and window.last - slot < savings
   })
 }
 

@@ -24,8 +24,6 @@ pub fn Meter.new(budget: Budget) -> Meter {
   Meter { budget, schedule: schedule.choose(budget) }
 }
 
-pub fn Meter.awake_slots(self) -> Int { @prime_slots + @extra_slots }
-
 // How many extra slots the radio has earned by `slot`, whether or not it has spent them.
 pub fn Meter.earned(self, slot: Slot) -> Int { @budget * slot / extra_slot_price }
 
@@ -37,6 +35,7 @@ pub fn Meter.admit(edit self, slot: Slot, wants_extra: Bool) -> Bool {
   claim result == (@schedule.wakes_in(slot) or (wants_extra and (old self).savings(slot) > 0))
   claim @prime_slots + @extra_slots
     == old @prime_slots + old @extra_slots + if result { 1 } else { 0 }
+  claim @prime_slots == old @prime_slots + if @schedule.wakes_in(slot) { 1 } else { 0 }
   claim @slot == slot and @budget == old @budget and @schedule == old @schedule
 
   is_prime_slot = @schedule.wakes_in(slot)

@@ -27,10 +27,22 @@ pub type Radio {
   is_awake: Bool = false,
   check_in_slots: Size = 0,  // the extra slots that were spent on check-ins
 }
+  // Nothing but the start of a slot moves the meter, so no packet or miss can refill the budget.
+  claim every method except [begin_slot] { identical(@meter, old @meter) }
+  claim every method { @meter.budget == old @meter.budget }
+
+  // Others plan their visits by these, so only a restart may change them.
+  claim every method {
+    @id == old @id and @boot == old @boot and @meter.schedule == old @meter.schedule
+  }
+
+  // Check-ins never take more than a tenth of the budget, which is half of what appointments get.
+  claim 10 * @check_in_slots * 10_000 <= @meter.budget * @meter.slot
 
 // Switches a radio on. Its count of restarts is all that it remembers from before.
 pub fn Radio.new(id: RadioId, boot: Size, budget: Budget) -> Radio {
   claim result.directory.entries.is_empty() and result.meter.budget == budget
+  claim result.id == id and result.boot == boot and result.meter.slot == 0
 
   Radio { id, boot, meter: Meter(budget), directory: Directory(), diary: Diary() }
 }
@@ -51,8 +63,9 @@ pub fn Radio.begin_slot(edit self, slot: Slot) -> Bool {
   claim if @meter.schedule.wakes_in(slot) { result }
 
   // Every slot that it wakes for is counted against the budget.
-  claim @meter.awake_slots() == (old @meter).awake_slots() + if result { 1 } else { 0 }
-  claim @meter.slot == slot and @meter.budget == old @meter.budget
+  claim @meter.prime_slots + @meter.extra_slots
+    == old @meter.prime_slots + old @meter.extra_slots + if result { 1 } else { 0 }
+  claim @meter.slot == slot
 
   purpose = @reason_for_extra_slot(slot)
   @is_awake = @meter.admit(slot, wants_extra: purpose is not none)

@@ -148,3 +148,9 @@ test "check-ins with a crowd leave half of the savings for introductions" {
   visits = radio.run_alone(6m).filter(((_, miss)) => miss.peer == cat)
   expect visits.size == 4 and visits.all(((_, miss)) => miss.failure == Failure.unanswered)
 }
+
+test "a radio that's woken late spends nothing on a window that has closed" {
+  var radio = ana_after_meeting(4)
+  expect not radio.begin_slot(14_000)  // The check-in was at 130 s, and this is 140 s.
+  expect radio.meter.savings(14_000) == 1
+}
