@@ -14,14 +14,20 @@ pub type Directory {
     if entry.standing is :heard(_) { @senders.has(id) }
   }
 
+  // And one that has been heard stays listed.
+  claim every id in @senders { @entries.has(id) and @entries[id].standing is :heard(_) }
+  claim every method except [hear] { @senders == old @senders }
+
 pub fn Directory.new() -> Directory {
-  claim result.entries.is_empty()
+  claim result.entries.is_empty() and result.senders.is_empty()
 
   Directory { entries: Map() }
 }
 
 // When a packet last came from that radio itself, if one ever has.
 pub fn Directory.last_heard(self, id: RadioId) -> Duration? {
+  claim (result is not none) == (@entries.has(id) and @entries[id].standing is :heard(_))
+
   match (try @entries.get(id)).standing {
     :heard(at) => at
     :introduced(_) => none
@@ -36,11 +42,17 @@ pub fn Directory.heard(self) -> List<RadioId> {
 }
 
 pub fn Directory.only_introduced(self) -> List<RadioId> {
+  claim every id: RadioId {
+    result.has(id) == (@entries.has(id) and not @senders.has(id))
+  }
+
   @entries.keys().filter(id => @last_heard(id) is none)
 }
 
 // Records a packet that came from `sender` itself.
 pub fn Directory.hear(edit self, sender: RadioId, sighting: Sighting) {
+  claim @senders == old @senders + [sender]
+
   @entries[sender] = Entry { standing: :heard(sighting.taken), sighting }
   @senders = proof_only(@senders + [sender])
 }

@@ -31,6 +31,9 @@ pub type Radio {
   claim every method except [begin_slot] { identical(@meter, old @meter) }
   claim every method { @meter.budget == old @meter.budget }
 
+  // A radio learns of others only from packets, so waking and sleeping list nobody as heard.
+  claim every method except [receive] { identical(@directory, old @directory) }
+
   // Others plan their visits by these, so only a restart may change them.
   claim every method {
     @id == old @id and @boot == old @boot and @meter.schedule == old @meter.schedule
