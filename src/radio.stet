@@ -94,6 +94,13 @@ pub fn Radio.end_slot(edit self) -> List<Miss> {
 
 pub fn Radio.packet(self, now: Duration) -> Packet {
   claim result.sender == @id
+  claim result.own.boot == @boot and result.own.schedule == @meter.schedule
+  claim result.own.switched_on == 0s and result.own.taken == now
+
+  // News is passed on just as it's held, and so is no fresher for it.
+  claim every told in result.introductions {
+    @directory.entries.has(told.id) and @directory.entries[told.id].sighting == told.sighting
+  }
 
   own = Sighting { boot: @boot, schedule: @meter.schedule, switched_on: 0s, taken: now }
   introductions = @directory.entries.filter_map((id, entry) => {
@@ -104,6 +111,22 @@ pub fn Radio.packet(self, now: Duration) -> Packet {
   Packet { sender: @id, own, introductions }
 }
 
+// Whether `held` is what a packet `told`, on the clock of a radio that received it at `now`. Both
+// of its times are as long ago as they were for the sender.
+spec fn is_same_news(held: Sighting, told: Sighting, packet: Packet, now: Duration) -> Bool {
+  held.boot == told.boot
+    and held.schedule == told.schedule
+    and held.switched_on == told.switched_on + (now - packet.own.taken)
+    and held.taken == told.taken + (now - packet.own.taken)
+}
+
+// Whether what's known of that radio is from this boot and time, or later.
+spec fn has_news_since(known: Directory, id: RadioId, boot: Size, taken: Duration) -> Bool {
+  known.entries.get(id) is some(entry)
+    and (entry.sighting.boot > boot
+      or (entry.sighting.boot == boot and entry.sighting.taken >= taken))
+}
+
 // If the radio was waiting for this sender, it returns the purpose of that appointment.
 pub fn Radio.receive(edit self, packet: Packet, now: Duration) -> Purpose? {
   claim @directory.last_heard(packet.sender) is not none
@@ -111,6 +134,27 @@ pub fn Radio.receive(edit self, packet: Packet, now: Duration) -> Purpose? {
   // Nobody but the sender is listed as heard because of this packet, whatever it says.
   claim every other: RadioId {
     other == packet.sender or @directory.last_heard(other) == (old @directory).last_heard(other)
+  }
+
+  // Each sighting is either as it was, or what the packet said of that radio, and just as old.
+  claim every id, entry in @directory.entries {
+    (id != packet.sender and (old @directory).entries.get(id)?.sighting == entry.sighting)
+      or (id == packet.sender and is_same_news(entry.sighting, packet.own, packet, now))
+      or any told in packet.introductions {
+        told.id == id and is_same_news(entry.sighting, told.sighting, packet, now)
+      }
+  }
+
+  // Hearsay never replaces newer news.
+  claim every id, before in (old @directory).entries {
+    id == packet.sender
+      or has_news_since(@directory, id, before.sighting.boot, before.sighting.taken)
+  }
+
+  // Nor is it ignored if it's the newer.
+  claim every told in packet.introductions {
+    taken = told.sighting.taken + (now - packet.own.taken)
+    told.id == @id or has_news_since(@directory, told.id, told.sighting.boot, taken)
   }
 
   lead = now - packet.own.taken

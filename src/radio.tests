@@ -154,3 +154,34 @@ test "a radio that's woken late spends nothing on a window that has closed" {
   expect not radio.begin_slot(14_000)  // The check-in was at 130 s, and this is 140 s.
   expect radio.meter.savings(14_000) == 1
 }
+
+// A packet in which Ben introduces Cat, whom he heard `age` ago, when her clock showed 4 s.
+fn ben_remembers_cat(age: Duration) -> Packet {
+  var radio = Radio(ben, boot: 0, budget: 100)
+  _ = radio.receive(Radio(cat, boot: 0, budget: 100).packet(4s), now: 1h)
+  radio.packet(1h + age)
+}
+
+test "an introduction keeps its age, and the visit is widened to match" {
+  var radio = Radio(ana, boot: 0, budget: 100)
+  _ = radio.run_alone(10m)
+  _ = radio.receive(ben_remembers_cat(5m), now: 10m)
+  seen = radio.directory.entries[cat].sighting
+  expect seen.taken == 5m and seen.switched_on == 5m - 4s
+
+  // Cat next wakes in 1.82 s. In five minutes, the clocks can move three slots apart either way.
+  expect radio.visits_to_cat(602s) == [601]
+  expect radio.meter.extra_slots == 7
+}
+
+test "an introduction replaces what a radio heard for itself only if it's fresher" {
+  var radio = Radio(ana, boot: 0, budget: 100)
+  _ = radio.receive(Radio(cat, boot: 0, budget: 100).packet(4.002s), now: 9m)
+  heard = radio.directory.entries[cat].sighting
+
+  _ = radio.receive(ben_remembers_cat(each(1m, 1m + 1us, 5m)), now: 10m)
+  expect radio.directory.entries[cat].sighting == heard
+
+  _ = radio.receive(ben_remembers_cat(1m - 1us), now: 10m)
+  expect radio.directory.entries[cat].sighting.taken == 9m + 1us
+}
