@@ -10,11 +10,21 @@ pub fn in_slots(a: Schedule, b: Schedule) -> Int {
     every q in [b.small, b.large] { p == q or result <= p * q }
   }
 
+  claim any p in [a.small, a.large] {
+    any q in [b.small, b.large] { p != q and result == p * q }
+  }
+
+  claim never panics
+
   (of_a, of_b) = best_primes(a, b)
   of_a * of_b
 }
 
-pub fn as_time(a: Schedule, b: Schedule) -> Duration { slot_length * in_slots(a, b) }
+pub fn as_time(a: Schedule, b: Schedule) -> Duration {
+  claim result.micros() == in_slots(a, b) * slot_length.micros()
+
+  slot_length * in_slots(a, b)
+}
 
 fn best_primes(a: Schedule, b: Schedule) -> (Int, Int) {
   if a.small != b.small { return (a.small, b.small) }

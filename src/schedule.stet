@@ -5,8 +5,13 @@ import ./clock { Slot }
 pub type Budget = Int where 1 <= it <= whole_budget
 pub const whole_budget = 10_000
 
+// The smallest budget, 0.01%, gets these two primes, and no budget needs larger ones.
+const second_largest_prime = 24_989
+const largest_prime = 25_013
+
 pub type Schedule { pub readonly small: Int, pub readonly large: Int } where 2 <= small < large
   claim is_prime(@small) and is_prime(@large)
+  claim @large <= largest_prime
 
 pub spec fn is_prime(n: Int) -> Bool {
   n >= 2 and every divisor in 2..n { n % divisor != 0 }
@@ -36,12 +41,33 @@ proof fn no_large_divisor(n: Int, root: Int) {
   }
 }
 
+// So the search for a schedule can't step past them.
+proof fn largest_two_are_prime() {
+  claim is_prime(second_largest_prime) and is_prime(largest_prime)
+
+  prove every tried in 2..159 {
+    second_largest_prime % tried != 0 and largest_prime % tried != 0
+  }
+
+  no_large_divisor(second_largest_prime, 159)
+  no_large_divisor(largest_prime, 159)
+}
+
 fn prime_after(n: Int) -> Int {
   require n >= 2
-  claim result > n and is_prime(result)
+  proved require n < largest_prime
+  claim n < result <= largest_prime and is_prime(result)
+  claim every skipped in n + 1..result { not is_prime(skipped) }
 
+  proof largest_two_are_prime()
   var candidate = n + 1
-  while not has_no_divisor(candidate) { candidate += 1 }
+  while not has_no_divisor(candidate) {
+    invariant candidate <= largest_prime
+    decreases largest_prime - candidate
+
+    candidate += 1
+  }
+
   candidate
 }
 
@@ -60,9 +86,17 @@ fn Schedule.fits(self, budget: Budget) -> Bool {
 // shortest wait between radios that have the same budget.
 pub fn choose(budget: Budget) -> Schedule {
   claim fits_budget(result, budget)
+  claim every between in result.small + 1..result.large { not is_prime(between) }
+  claim never panics
+  claim terminates
 
+  proof largest_two_are_prime()
   var schedule = Schedule { small: 2, large: 3 }
   while not schedule.fits(budget) {
+    invariant every between in schedule.small + 1..schedule.large { not is_prime(between) }
+    invariant schedule.large < largest_prime or schedule.small >= second_largest_prime
+    decreases largest_prime - schedule.large
+
     schedule = Schedule { small: schedule.large, large: prime_after(schedule.large) }
   }
 
