@@ -113,7 +113,7 @@ pub fn Schedule.wakes_in(self, slot: Int) -> Bool {
 // Returns the first waking slot after `slot`.
 pub fn Schedule.next_wake(self, slot: Int) -> Slot {
   require slot >= 0
-  claim result > slot and @wakes_in(result)
+  claim slot < result <= slot + @small and @wakes_in(result)
   claim every skipped in slot + 1..result { not @wakes_in(skipped) }
 
   min(next_multiple(@small, slot), next_multiple(@large, slot))
@@ -121,7 +121,7 @@ pub fn Schedule.next_wake(self, slot: Int) -> Slot {
 
 fn next_multiple(prime: Int, slot: Int) -> Int {
   require prime >= 2, slot >= 0
-  claim result > slot and result % prime == 0
+  claim slot < result <= slot + prime and result % prime == 0
   claim every skipped in slot + 1..result { skipped % prime != 0 }
 
   (slot / prime + 1) * prime

@@ -1,4 +1,6 @@
 // What one radio has learned about when another wakes.
+part proofs/sighting
+
 import ./clock { Slot }
 import ./schedule { Schedule }
 
@@ -28,13 +30,34 @@ pub fn Sighting.window_after(self, time: Duration) -> Window {
   require time >= @taken, time >= 0s
   claim result.first > clock.slot_at(time)
 
+  // Drift can't make the holder miss the other radio. The margin is 100 ppm where the worst case is
+  // 100.005, so this can't be promised of a sighting that's many days old.
+  spec is_recent =
+    time - @taken <= 24h and time <= longest_reading and @switched_on >= -longest_reading
+  claim if is_recent {
+    any slot: Slot { @schedule.wakes_in(slot) and catches(self, result, slot) }
+  }
+
   var their_slot = clock.slot_at(time - @switched_on)
   loop {
+    invariant if is_recent {
+      @switched_on.micros() + their_slot * clock.slot_length.micros() <= (time + 10s).micros()
+    }
+
     their_slot = @schedule.next_wake(their_slot)
     middle = @switched_on + clock.start_of(their_slot) + clock.slot_length / 2
     margin = clock.max_divergence(middle - @taken)
     if middle - margin > time and clock.slot_at(middle - margin) > clock.slot_at(time) {
-      return Window { first: clock.slot_at(middle - margin), last: clock.slot_at(middle + margin) }
+      window = Window {
+        first: clock.slot_at(middle - margin),
+        last: clock.slot_at(middle + margin),
+      }
+
+      prove if is_recent { catches(self, window, their_slot) } by {
+        margin_covers_drift(self, window, their_slot, (middle - @taken).micros())
+      }
+
+      return window
     }
   }
 }
