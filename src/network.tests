@@ -47,6 +47,30 @@ test "a restart costs some check-ins, and then the radios find each other again"
   expect results.radios[0].directory?.entries.get(1)?.sighting.boot == 1
 }
 
+test "the totals include the slots that were spent before each restart" {
+  usage = run_pair(extra: "restart ana at 20m\nrestart ana at 40m for 5m").radios[0].usage
+  expect usage.on == 55m
+  expect usage.prime_slots == 2 * prime_slots_in(20m) + prime_slots_in(15m)
+  expect usage.awake == 10ms * (usage.prime_slots + usage.extra_slots)
+}
+
+fn prime_slots_in(life: Duration) -> Int {
+  slots = life / 10ms
+  slots / 251 + slots / 257 - slots / (251 * 257)
+}
+
+test "a restart in the last millisecond changes no totals" {
+  before = run_pair().radios.map(one => one.usage)
+  after = run_pair(extra: "restart ana at 3599.999s\nrestart ben at 3599.999s")
+  expect after.radios.map(one => one.usage) == before
+  expect before.any(usage => usage.extra_slots > 0)
+}
+
+test "a slot that a restart cuts short costs only the time that it lasted" {
+  usage = run_pair(extra: "restart ana at 2.504s for 1h").radios[0].usage
+  expect usage == Usage { on: 2.504s, awake: 4ms, prime_slots: 1 }
+}
+
 test "a storm loses check-ins, and nobody is found while every packet is lost" {
   expect run_pair(extra: "loss 100% from 30m to 40m").fates() == [:kept, :packet_lost]
   expect run_pair(extra: "loss 100%").encounters[0].discovery is none
