@@ -76,6 +76,41 @@ test "a storm loses check-ins, and nobody is found while every packet is lost" {
   expect run_pair(extra: "loss 100%").encounters[0].discovery is none
 }
 
+// Ana and Ben are awake together just once, when Ben wakes at 125 ms and calls.
+test "a broadcast and its reply are lost independently, each at the scenario's rate" {
+  var plan = scenario_file.parse("""
+    run 140ms
+    range 0
+    loss 30%
+    party camp
+      at 0s 0 0
+      radio ana budget 22% on 0s
+      radio ben budget 22% on 25ms
+    """)
+
+  var calls_heard = 0, replies_heard = 0
+  for seed in 0..4_000 {
+    plan.seed = seed
+    results = run(plan)
+    (ben_heard, ana_heard) = (results.has_heard(1, 0), results.has_heard(0, 1))
+    expect ana_heard or not ben_heard  // Only a call that's heard is answered.
+
+    encounter = results.encounters[0]
+    expect (encounter.low_has_heard, encounter.high_has_heard) == (ana_heard, ben_heard)
+    expect (encounter.discovery is not none) == (ana_heard and ben_heard)
+    if ana_heard { calls_heard += 1 }
+    if ben_heard { replies_heard += 1 }
+  }
+
+  // These are 70% and 49% of the runs, give or take three standard deviations.
+  expect (calls_heard - 2_800).abs() <= 87
+  expect (replies_heard - 1_960).abs() <= 95
+}
+
+fn Results.has_heard(self, listener: RadioId, sender: RadioId) -> Bool {
+  @radios[listener].directory?.last_heard(sender) is not none
+}
+
 test "a radio that's off at the end has no directory" {
   results = run_pair(extra: "restart ana at 0s for 2h\nrestart ben at 59m for 1m")
   expect results.radios.all(one => one.directory is none) and results.encounters.is_empty()
