@@ -1,5 +1,7 @@
 import ./bound
+import ./diary { Appointment }
 import ./scenario_file
+import ./sighting { Window }
 
 fn run_text(text: Str, introductions: Bool = true) -> Results {
   run(scenario_file.parse(text), introductions)
@@ -136,6 +138,76 @@ test "radios at the two ends of a chain know of each other, and never hear each 
   expect results.radios[2].directory?.entries.get(0)?.standing == :introduced(1)
   expect results.count(:introduction, :out_of_range) > 0
   expect results.count(:introduction, :kept) == 0
+}
+
+// The order is the one in NOTES.md.
+table first_cause(is_unaffordable: Bool, is_lost: Bool, restarts: Bool, leaves: Bool) -> Fate {
+  true  | _     | _     | _     => :unaffordable
+  false | true  | _     | _     => :packet_lost
+  false | false | true  | _     => :restarted
+  false | false | false | true  => :out_of_range
+  false | false | false | false => :drifted
+}
+
+// Ana's window runs from 100 s to 101 s. Each mishap falls just inside it, or just outside.
+test "a miss is put down to its first cause, and to drift only if there's no other" {
+  (is_unaffordable, is_lost) = (each(false, true), each(false, true))
+  (restarts, leaves, is_late) = (each(false, true), each(false, true), each(false, true))
+  plan = scenario_file.parse("""
+    run 1h
+    range 0
+    party camp
+      radio ana budget 1% on 0s
+      at 0s 0 0
+    party ridge
+      radio ben budget 1% on 0s
+      at 0s 1 0
+      at {if is_late { 100.001s } else { 100s }} 0 0
+      at {if leaves { 100.999s } else { 101s }} 0 0
+      at 1h 1 0
+    restart ben at 1s
+    restart ben at {if restarts { 100.999s } else { 101s }}
+    """)
+
+  var network = Network(plan, carries_introductions: true)
+  network.links.between(0, 1).last_loss = if is_lost { 100s } else { 99.999s }
+  appointment = Appointment {
+    purpose: each(Purpose.all),
+    boot: 1,
+    window: Window { first: 10_001, last: 10_100 },
+    earlier_misses: 0,
+  }
+
+  miss = Miss {
+    peer: 1,
+    appointment,
+    failure: if is_unaffordable { :unaffordable } else { :unanswered },
+  }
+
+  expect network.explain(0, miss, 101s)
+    == first_cause(is_unaffordable, is_lost, restarts, leaves or is_late)
+}
+
+// Six radios that stay together and lose nothing. Half run fast by `drift`, and half slow. They're
+// switched on `gap` apart, so each newcomer is given news that has had time to age.
+fn run_quiet_camp(drift: Int, gap: Duration) -> Results {
+  var text = "run 2h\nrange 0\nparty camp\nat 0s 0 0\n"
+  for id in 0..6 {
+    text += "radio r{id} budget 1% drift {if id % 2 == 0 { drift } else { -drift }} on {gap * id}\n"
+  }
+
+  run_text(text)
+}
+
+test "in a quiet camp, every visit that's paid for is kept until drift is out of tolerance" {
+  gap = 10m + 1.237s * each(0..5)
+  tolerable = run_quiet_camp(drift: 50, gap: gap)
+  expect tolerable.fates().filter(fate => fate != :unaffordable) == [:kept]
+  expect Purpose.all.all(purpose => tolerable.count(purpose, :kept) > 0)
+
+  wild = run_quiet_camp(drift: 1_000, gap: gap)
+  expect wild.fates().filter(fate => fate is not :unaffordable | :kept) == [:drifted]
+  expect Purpose.all.all(purpose => wild.count(purpose, :drifted) > 0)
 }
 
 test "introductions at least halve the time that a newcomer needs to find a camp" {
