@@ -1,7 +1,7 @@
 import ./bound
 import ./diary { Appointment }
 import ./scenario_file
-import ./sighting { Window }
+import ./sighting { Sighting, Window }
 
 fn run_text(text: Str, introductions: Bool = true) -> Results {
   run(scenario_file.parse(text), introductions)
@@ -256,6 +256,10 @@ fn Expedition.plan(self, loss: scenario.Loss, drift_times: Int) -> Scenario {
 
 test "without loss or drift, radios in range meet within their bound" (expedition: Expedition) {
   results = run(expedition.plan(loss: 0, drift_times: 0), introductions: each(true, false))
+  expect_all_within_bound(results)
+}
+
+fn expect_all_within_bound(results: Results) {
   for encounter in results.encounters {
     limit =
       bound.as_time(results.radios[encounter.low].schedule, results.radios[encounter.high].schedule)
@@ -320,3 +324,104 @@ test "for every offset between two clocks, they meet as soon as both are awake" 
 }
 
 fn is_awake_at(ms: Int) -> Bool { (ms / 10 + 1) % 11 == 0 or (ms / 10 + 1) % 13 == 0 }
+
+// Steps through a run, and checks the rules at every wake, since a total at the end could hide a
+// burst. It keeps its own count of what each radio spends, and the results have to agree.
+fn run_watched(plan: Scenario) -> Results {
+  var network = Network(plan, carries_introductions: true)
+  var spent = List.filled(plan.radios.size, Usage {})
+  var known_boots = Map<(RadioId, Size, RadioId), Size>()
+  while network.events.pop(comes_first) is some(event) {
+    if not event.begins {
+      network.end_slot(event)
+      continue
+    }
+
+    network.begin_slot(event)
+    if not network.awake.has(event.id) { continue }
+    expect_wake_within_budget(network.stations[event.id], event, edit spent[event.id])
+    if network.awake.size == 1 { continue }
+
+    for id in network.awake {
+      holder = network.stations[id]
+      for other, entry in holder.radio.directory.entries {
+        expect_true_sighting(holder, entry.sighting, network.stations[other], event.time)
+        edit boot = known_boots.get_or_insert((id, holder.radio.boot, other), 0)
+        expect entry.sighting.boot >= boot
+        boot = entry.sighting.boot
+      }
+    }
+  }
+
+  results = network.results()
+  for id, station in network.stations {
+    expect results.radios[id].usage == Usage { ..spent[id], on: station.time_on_by(plan.length) }
+  }
+
+  results
+}
+
+fn Station.time_on_by(self, time: Duration) -> Duration {
+  @lives.sum(life => max(min(life.to, time) - life.from, 0s).micros()) * 1us
+}
+
+fn expect_wake_within_budget(station: Station, wake: Event, edit spent: Usage) {
+  end = min(station.start_of(wake.slot + 1), station.life().to)
+  spent.awake += end - wake.time
+  expect spent.awake * 10_000 <= station.time_on_by(end) * station.setup.budget
+  if station.is_in_prime_slot() { spent.prime_slots += 1 } else { spent.extra_slots += 1 }
+}
+
+// By its sighting, the holder can tell what the other's clock would show now, had it not restarted.
+// That may be off by 100 ppm of the sighting's age, and by a little rounding.
+fn expect_true_sighting(holder: Station, seen: Sighting, other: Station, time: Duration) {
+  now = holder.crystal().shows(time)
+  truth = Crystal { switched_on: other.lives[seen.boot].from, drift: other.setup.drift }.shows(time)
+  expect (now - seen.switched_on - truth).abs() <= (now - seen.taken) / 10_000 + 100us
+  expect seen.schedule == other.radio.meter.schedule
+}
+
+// Thirty radios for three hours. Twenty stay in camp, and ten come home after an hour. Every third
+// radio restarts twice.
+fn crowd(budget: Str, loss: Str, drift: Int) -> Scenario {
+  var text = "run 3h\nrange 300\nloss {loss}\nparty camp\nat 0s 0 0\n"
+  for id in 0..30 {
+    if id == 20 { text += "party ridge\nat 0s 5000 0\nat 1h 0 0\n" }
+    text += "radio r{id} budget {budget} drift {if id % 2 == 0 { drift } else { -drift }}\n"
+    if id % 3 == 0 {
+      text += "restart r{id} at {70 + id}m\nrestart r{id} at 2h for {id}s\n"
+    }
+  }
+
+  scenario_file.parse(text)
+}
+
+test "a crowd on a small budget keeps the rules at every wake" {
+  set_time_limit(120s)
+  (loss, drift) = each(("0%", 0), ("0%", 50), ("30%", 50))
+  results = run_watched(crowd(each("0.1%", "0.3%"), loss, drift))
+  expect results.total(:drifted) == 0
+  if drift == 0 { expect_all_within_bound(results) }
+
+  // The budget really was under strain, and still paid for both kinds of appointment.
+  for purpose in Purpose.all {
+    expect results.count(purpose, :unaffordable) > 0 and results.count(purpose, :kept) > 0
+  }
+}
+
+test "a generated expedition keeps the rules at every wake" (
+  expedition: Expedition,
+  loss: scenario.Loss,
+) {
+  _ = run_watched(expedition.plan(loss, drift_times: 1))
+}
+
+test "a radio that restarts again and again stays within its budget" {
+  // At 1%, the first wake is from 2.5 s to 2.51 s, and the first extra slot is earned at 5 s.
+  (budget, life) =
+    each(("100%", 25ms), ("100%", 30ms), ("1%", 2.505s), ("1%", 2.57s), ("1%", 5.14s))
+  var text = "run {life * 100}\nrange 0\nparty camp\nat 0s 0 0\nradio ana budget {budget} on 0s\n"
+  for id in 1..4 { text += "radio mast{id} budget 100% on {id * 7}ms\n" }
+  for count in 1..100 { text += "restart ana at {life * count}\n" }
+  expect run_watched(scenario_file.parse(text)).radios[0].usage.prime_slots >= 100
+}

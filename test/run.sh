@@ -1,5 +1,5 @@
 #!/bin/sh
-# Runs the built program, $PROGRAM, on a crowded day and on the ends of each range.
+# Runs the built program, $PROGRAM, on crowded days and on the ends of each range.
 set -eu
 
 # Checks that the report in the file `out` has a line that matches.
@@ -29,6 +29,21 @@ expect_budgets_kept() {
 "$PROGRAM" crowd > out
 expect_line '^all +1225 +1225 +0 +0 +0 '
 expect_budgets_kept 50
+
+# Sixty radios on small budgets share a camp for a day, with the worst drift that's allowed for, and
+# each restarts once. They ask for more than they can pay for, of both kinds of appointment.
+{
+  printf 'run 24h\nrange 300\nloss 10%%\nparty camp\nat 0s 0 0\n'
+  for id in $(seq 60); do
+    echo "radio r$id budget 0.$((id % 3 + 1))% drift $((id % 2 * 100 - 50))"
+    echo "restart r$id at $((id * 20))m"
+  done
+} > thrifty
+"$PROGRAM" thrifty > out
+expect_line '^missed: over budget +[1-9][0-9]* +[1-9][0-9]*$'
+expect_line '^missed: clock drift +0 +0$'
+expect_line '^missed: out of range +0 +0$'
+expect_budgets_kept 60
 
 # The longest run, the widest budgets and drifts, and the farthest places.
 "$PROGRAM" > out <<'END'
