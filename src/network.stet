@@ -69,7 +69,8 @@ type Network {
   appointments: Map<(Purpose, Fate), Int> = Map(),
 }
 
-pub fn run(plan: Scenario, introductions: Bool = true) -> Results {
+// It can't read a real clock or draw a real random number, so the same plan gives the same results.
+pub fn run(plan: Scenario, introductions: Bool = true) -> Results uses nothing {
   var network = Network(plan, introductions)
   while network.events.pop(comes_first) is some(event) {
     if event.begins { network.begin_slot(event) } else { network.end_slot(event) }

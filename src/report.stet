@@ -13,11 +13,11 @@ const asleep_milliwatts = 0.03
 
 pub data Report { plan: read Scenario, results: read Results }
 
-pub fn Report.summary(self) -> Text {
+pub fn Report.summary(self) -> Text uses nothing {
   [@discovery(), @means(), @appointments(), @energy()].join("\n")
 }
 
-pub fn Report.details(self) -> Text { [@encounters(), @neighbors()].join("\n") }
+pub fn Report.details(self) -> Text uses nothing { [@encounters(), @neighbors()].join("\n") }
 
 // Lays out a table whose first `labels` columns hold words, and whose others hold numbers.
 fn section(title: Str, heading: List<Text>, rows: List<List<Text>>, labels: Int = 1) -> Text {

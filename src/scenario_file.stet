@@ -45,7 +45,7 @@ data Draft {
   radios: List<Setup> = [],
 }
 
-pub fn parse(text: Str) -> Scenario {
+pub fn parse(text: Str) -> Scenario uses nothing {
   var draft = Draft {}
   for index, content in text.lines() {
     (before_comment, _) = content.cut('#')

@@ -45,6 +45,9 @@ expect_line '^missed: clock drift +0 +0$'
 expect_line '^missed: out of range +0 +0$'
 expect_budgets_kept 60
 
+# Another process gives the same report, to the byte.
+"$PROGRAM" thrifty | cmp - out
+
 # The longest run, the widest budgets and drifts, and the farthest places.
 "$PROGRAM" > out <<'END'
 run 100y
