@@ -185,3 +185,64 @@ test "an introduction replaces what a radio heard for itself only if it's freshe
   _ = radio.receive(ben_remembers_cat(1m - 1us), now: 10m)
   expect radio.directory.entries[cat].sighting.taken == 9m + 1us
 }
+
+// Ana has just given up on Cat, who has restarted once. This returns the time too.
+fn ana_after_giving_up() -> (Radio, Duration) {
+  var radio = ana_after_meeting(100)
+  _ = radio.receive(ben_introduces_cat(10s, boot: 1), now: 10s)
+  var misses = List<Miss>()
+  while misses.size < 4 {
+    _ = radio.begin_slot(radio.next_wake())
+    misses += radio.end_slot()
+  }
+
+  expect misses.all(miss => miss.peer == cat and miss.appointment.purpose is :introduction)
+  (radio, clock.start_of(radio.meter.slot + 1))
+}
+
+test "the rest after giving up ends at three minutes, or with news of a restart" {
+  (rest, boot, visits) = each((3m - 1us, 1, 0), (3m, 1, 4), (1s, 2, 4))
+  (tired, gave_up) = ana_after_giving_up()
+  var radio = copy tired
+  _ = radio.run_alone(gave_up + rest)
+  _ = radio.receive(ben_introduces_cat(10s, boot), now: gave_up + rest)
+  expect radio.visits_to_cat(1h).size == visits
+}
+
+test "a second introduction doesn't start the retries again" {
+  var radio = ana_after_meeting(100)
+  _ = radio.receive(ben_introduces_cat(10s), now: 10s)
+  expect radio.visits_to_cat(20s).size == 2
+
+  _ = radio.receive(ben_introduces_cat(20s, cat_clock: 14s), now: 20s)
+  expect radio.visits_to_cat(1h).size == 2
+}
+
+// The window is seven slots long, and opens 1.79 s after the introduction. Ana earns a slot every
+// 5 s.
+test "a visit is begun only if the savings can pay for its whole window" {
+  (now, failure, spent) = each((30s, Failure.unaffordable, 0), (35s, Failure.unanswered, 7))
+  var radio = Radio(ana, boot: 0, budget: 100)
+  _ = radio.run_alone(now)
+  _ = radio.receive(ben_remembers_cat(5m), now)
+
+  expect radio.run_alone(now + 2s).map(((_, miss)) => miss.failure) == [failure]
+  expect radio.meter.extra_slots == spent
+}
+
+test "a check-in isn't begun if introductions have spent what it needs" {
+  var radio = ana_after_meeting(100)
+  _ = radio.run_alone(126s)
+  introductions = List.filled_by(24, number => {
+    sighting = Radio(10 + number, boot: 0, budget: 100).packet(2s - 20ms * number).own
+    Introduction { id: 10 + number, sighting: sighting.shifted(126s - sighting.taken) }
+  })
+
+  _ = radio.receive(Packet { ..Radio(cat, boot: 0, budget: 100).packet(126s), introductions }, 126s)
+  _ = radio.run_alone(130s)
+  expect radio.meter.savings(13_001) == 1  // The check-in with Ben needs three slots.
+
+  misses = radio.run_alone(131s)
+  expect misses.map(((_, miss)) => (miss.peer, miss.failure)) == [(ben, Failure.unaffordable)]
+  expect radio.meter.savings(13_001) == 1
+}
