@@ -73,6 +73,73 @@ test "a slot that a restart cuts short costs only the time that it lasted" {
   expect usage == Usage { on: 2.504s, awake: 4ms, prime_slots: 1 }
 }
 
+// Their primes overlap at 173 s and 473 s. The visitor is the caller in one case, and replies in
+// the other.
+test "radios that part and return between check-ins find each other by the next one" {
+  (ana_on, ben_on) = each((0s, 1s), (1s, 0s))
+  results = run_text("""
+    run 30m
+    range 0
+    party camp
+      radio ana budget 1% on {ana_on}
+      at 0s 0 0
+    party ridge
+      radio ben budget 1% on {ben_on}
+      at 200s 0 0
+      at 201s 1 0
+      at 202s 0 0
+    """)
+
+  expect results.encounters.filter_map(one => one.discovery?.means) == [Means.primes, :check_in]
+}
+
+test "the seed switches a radio on at some time in the first minute" {
+  waits = List.filled_by(100, seed => {
+    1m
+      - run_text(
+        "run 1m\nrange 0\nseed {seed}\nparty camp\nat 0s 0 0\nradio ana budget 1%"
+      ).radios[0].usage.on
+  })
+
+  expect waits.all(wait => wait < 1m)
+  expect waits.any(wait => wait < 5s) and waits.any(wait => wait > 55s)
+}
+
+test "a loss of 0% loses no packet at all, and one of 100% loses every one" {
+  loss = each(0, 100)
+  plan = scenario_file.parse(
+    "run 1s\nrange 0\nloss {loss}%\nparty camp\nat 0s 0 0\nradio a budget 1%\nradio b budget 1%"
+  )
+  var network = Network(plan, carries_introductions: true)
+  for _ in 0..100_000 { expect network.loses_packet(0, 1, 0s) == (loss == 100) }
+}
+
+test "an appointment that the visitor's own restart cuts short is neither kept nor missed" {
+  // They meet at 173 s. Nothing gets through after that, so each misses a check-in and its retries.
+  var plan = scenario_file.parse("""
+    run 5m
+    range 0
+    loss 100% from 200s to 5m
+    party camp
+      at 0s 0 0
+      radio ana budget 1% on 0s
+      radio ben budget 1% on 1s
+    """)
+
+  var network = Network(plan, carries_introductions: true)
+  while network.events.pop(comes_first) is some(event) {
+    if event.begins { network.begin_slot(event) } else { network.end_slot(event) }
+    if network.appointments.is_empty() { continue }
+    for edit setup in plan.radios {
+      setup.restarts = [scenario.Restart { at: event.time - 1ms, downtime: 0s }]
+    }
+
+    break
+  }
+
+  expect not network.appointments.is_empty() and run(plan).appointments.is_empty()
+}
+
 test "a storm loses check-ins, and nobody is found while every packet is lost" {
   expect run_pair(extra: "loss 100% from 30m to 40m").fates() == [:kept, :packet_lost]
   expect run_pair(extra: "loss 100%").encounters[0].discovery is none
