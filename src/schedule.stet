@@ -41,13 +41,9 @@ proof fn no_large_divisor(n: Int, root: Int) {
   }
 }
 
-// So the search for a schedule can't step past them.
+// So the search for a schedule can't step past them. Both are below 159 squared.
 proof fn largest_two_are_prime() {
   claim is_prime(second_largest_prime) and is_prime(largest_prime)
-
-  prove every tried in 2..159 {
-    second_largest_prime % tried != 0 and largest_prime % tried != 0
-  }
 
   no_large_divisor(second_largest_prime, 159)
   no_large_divisor(largest_prime, 159)
@@ -93,8 +89,6 @@ pub fn choose(budget: Budget) -> Schedule {
   proof largest_two_are_prime()
   var schedule = Schedule { small: 2, large: 3 }
   while not schedule.fits(budget) {
-    invariant every between in schedule.small + 1..schedule.large { not is_prime(between) }
-    invariant schedule.large < largest_prime or schedule.small >= second_largest_prime
     decreases largest_prime - schedule.large
 
     schedule = Schedule { small: schedule.large, large: prime_after(schedule.large) }

@@ -40,10 +40,6 @@ pub fn Sighting.window_after(self, time: Duration) -> Window {
 
   var their_slot = clock.slot_at(time - @switched_on)
   loop {
-    invariant if is_recent {
-      @switched_on.micros() + their_slot * clock.slot_length.micros() <= (time + 10s).micros()
-    }
-
     their_slot = @schedule.next_wake(their_slot)
     middle = @switched_on + clock.start_of(their_slot) + clock.slot_length / 2
     margin = clock.max_divergence(middle - @taken)

@@ -44,7 +44,11 @@ proof fn margin_covers_drift(seen: Sighting, window: Window, slot: Int, age: Int
   prove every our_rate in 999_950..=1_000_050 {
     every their_rate in 999_950..=1_000_050 { overlaps(seen, window, our_rate, slot, their_rate) }
   } by {
+    // The slot reaches 5 ms to each side of its middle. Less the spare millisecond, that covers
+    // what the margin lacks when their clock is the slowest.
     prove (age - 4_000) * our_rate <= latest * 999_950 <= latest * their_rate
+
+    // And likewise when it's the fastest.
     prove earliest * their_rate <= earliest * 1_000_050 <= (age + 4_000) * our_rate
   }
 }
