@@ -62,18 +62,56 @@ return begins a new one. Its *delay* lasts until each has heard the other.
 | ENCOUNTERS, NEIGHBORS | With `--details`: each encounter beside its bound, and whom each radio has heard, or only been introduced to, since it last started. |
 
 ## What's proved, and what's only tested
-Proved, for every input:
-- Without drift, any two radios' schedules have them awake together within the bound, whenever they
-  were switched on and whenever they came into range. Appointments never make a radio skip one of
-  its prime slots. That the simulated network then lets each hear the other is only tested.
-- From when it's switched on, a radio never wakes for a larger share of its slots than its budget,
-  counting its primes and its appointments together. The report's totals over restarts are only
-  tested.
-- A radio's list of those heard directly holds only senders of packets that it received, and a packet
-  changes nobody's place on it but the sender's. Printing that list is only tested.
-- An introduction never replaces what a radio knows of another's schedule with something older.
+The proofs are about the rules that one radio follows. The simulated network that drives the radios
+is only tested.
 
-Only tested: that drift within 50 ppm costs no appointment, that a seed repeats its run, that
-introductions speed up discovery, and the retries, movement, scenario reader and report.
+**Meeting in time**
+- Proved: every budget gets two consecutive primes that fit it, and any two radios have a bound.
+  Without drift, their schedules have them awake together within that bound, whenever they were
+  switched on and whenever they came into range. A radio keeps its primes, and appointments never
+  make it skip a prime slot.
+- Only tested: that the network then lets each hear the other, and that the primes are the smallest
+  that fit (for all 10,000 budgets).
+
+**The budget**
+- Proved: from when it's switched on, a radio never wakes for a larger share of its slots than its
+  budget, counting its primes and its appointments together. Every wake is counted, and no packet or
+  missed appointment changes the count or the budget. The slots that it charges to check-ins stay
+  within a tenth of the budget.
+- Only tested: which slots are charged to check-ins, the budget in true time and over restarts, and
+  the report's totals. The budget is checked at every wake, in runs that include 30 radios on 0.1%
+  and 0.3% for three hours.
+
+**Heard, or only introduced**
+- Proved: a radio's list of those heard directly holds exactly the senders of the packets that it has
+  received since it started. A packet changes nobody's place on it but the sender's, and waking and
+  sleeping change nobody's. Every other radio that it knows of is listed as only introduced.
+- Only tested: that the network delivers packets only in range, and printing those lists.
+
+**Drift**
+- Proved: a window that's worked out from news up to a day old overlaps one of the other radio's prime
+  slots, if each clock runs at a steady rate within 50 ppm and the other hasn't restarted. That's for
+  clocks that show up to 1,000 years.
+- Only tested: how soon and how wide the window is, that the radio books it and stays awake for it,
+  that news is still good enough after passing through other radios' clocks, and therefore that
+  drift within 50 ppm costs no appointment in a whole run.
+
+**Old news**
+- Proved: a radio passes news on just as it holds it, and the receiver keeps its age. An introduction
+  never replaces newer news, and is never ignored if it's the newer. Newer means after more restarts,
+  or else more recent by the radios' own clocks.
+- Only tested: that a schedule from before a restart never comes back in a whole run. What a radio
+  says of itself is always believed, so this relies on packets arriving at once.
+
+**Repeating a run**
+- Checked by the compiler: parsing a scenario, running it and laying out the report use no real clock,
+  random source or file. That two runs give the same report is tested too.
+
+Choosing primes and calculating the bound in slots are proved never to panic. The other proofs are
+about calls that return. Overflow, indexes and the order of a radio's slots are checked at run time,
+where a failed check stops the program.
+
+Also only tested: that introductions speed up discovery, and the retries, packet losses, causes given
+for missed appointments, movement, scenario reader and report.
 
 Packets arrive at once and never collide, they have no size limit, and radios don't lie.
