@@ -277,6 +277,19 @@ test "in a quiet camp, every visit that's paid for is kept until drift is out of
   expect Purpose.all.all(purpose => wild.count(purpose, :drifted) > 0)
 }
 
+// The masts hear Ana at 250 s, and then pass that news among themselves many times a second. Ben
+// arrives just before she next wakes, at 500 s.
+test "news that has gone round a busy camp still leads to the radio that it's about" {
+  var text = "run 501s\nrange 0\nparty camp\nat 0s 0 0\nradio ana budget 0.01% drift 50 on 0s\n"
+  text += "radio ben budget 10% drift -50 on 490s\n"
+  for id in 0..5 {
+    text += "radio mast{id} budget 100% drift -50 on {240s + 7ms * id}\n"
+  }
+
+  results = run_text(text)
+  expect results.total(:drifted) == 0 and results.has_heard(1, 0)
+}
+
 test "introductions at least halve the time that a newcomer needs to find a camp" {
   var text = "run 1h\nrange 100\nseed {each(1..=5)}\nparty camp\nat 0s 0 0\n"
   for number in 0..8 { text += "radio camp{number} budget 1%\n" }

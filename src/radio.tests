@@ -186,6 +186,16 @@ test "an introduction replaces what a radio heard for itself only if it's freshe
   expect radio.directory.entries[cat].sighting.taken == 9m + 1us
 }
 
+// Ben heard Cat 2 ms before Ana did. His clock is 50 ppm slow, so it loses 3 ms in a minute.
+test "a slow clock doesn't make old news the newer" {
+  var radio = Radio(ana, boot: 0, budget: 100)
+  _ = radio.receive(Radio(cat, boot: 0, budget: 100).packet(4.002s), now: 9m)
+  heard = radio.directory.entries[cat].sighting
+
+  _ = radio.receive(ben_remembers_cat(1m + 2ms - 3ms), now: 10m)
+  expect radio.directory.entries[cat].sighting == heard
+}
+
 // Ana has just given up on Cat, who has restarted once. This returns the time too.
 fn ana_after_giving_up() -> (Radio, Duration) {
   var radio = ana_after_meeting(100)
