@@ -67,11 +67,10 @@ pub fn Directory.introduce(
   claim every any_id: RadioId { @last_heard(any_id) == (old self).last_heard(any_id) }
   claim @entries.has(id) and if result { @entries[id].sighting == sighting }
 
-  // Old news never replaces newer news.
+  // Old news never replaces newer news, and the same news is never taken twice.
   claim if (old @entries).get(id) is some(before) {
     now = @entries[id].sighting
-    now.boot >= before.sighting.boot
-      and (now.boot > before.sighting.boot or now.taken >= before.sighting.taken)
+    now == before.sighting or now.was_heard_after(before.sighting)
   }
 
   if edit @entries.get(id) is some(entry) {

@@ -286,7 +286,7 @@ test "news that has gone round a busy camp still leads to the radio that it's ab
     text += "radio mast{id} budget 100% drift -50 on {240s + 7ms * id}\n"
   }
 
-  results = run_text(text)
+  results = run_watched(scenario_file.parse(text))
   expect results.total(:drifted) == 0 and results.has_heard(1, 0)
 }
 
@@ -410,7 +410,7 @@ fn is_awake_at(ms: Int) -> Bool { (ms / 10 + 1) % 11 == 0 or (ms / 10 + 1) % 13 
 fn run_watched(plan: Scenario) -> Results {
   var network = Network(plan, carries_introductions: true)
   var spent = List.filled(plan.radios.size, Usage {})
-  var known_boots = Map<(RadioId, Size, RadioId), Size>()
+  var last_heard_at = Map<(RadioId, Size, RadioId), Duration>()
   while network.events.pop(comes_first) is some(event) {
     if not event.begins {
       network.end_slot(event)
@@ -426,9 +426,10 @@ fn run_watched(plan: Scenario) -> Results {
       holder = network.stations[id]
       for other, entry in holder.radio.directory.entries {
         expect_true_sighting(holder, entry.sighting, network.stations[other], event.time)
-        edit boot = known_boots.get_or_insert((id, holder.radio.boot, other), 0)
-        expect entry.sighting.boot >= boot
-        boot = entry.sighting.boot
+        heard_at = network.stations[other].true_time_of(entry.sighting)
+        edit latest = last_heard_at.get_or_insert((id, holder.radio.boot, other), 0s)
+        expect heard_at >= latest
+        latest = heard_at
       }
     }
   }
@@ -445,6 +446,15 @@ fn Station.time_on_by(self, time: Duration) -> Duration {
   @lives.sum(life => max(min(life.to, time) - life.from, 0s).micros()) * 1us
 }
 
+fn Station.crystal_in(self, boot: Size) -> Crystal {
+  Crystal { switched_on: @lives[boot].from, drift: @setup.drift }
+}
+
+// When this radio was really heard, for a sighting of it.
+fn Station.true_time_of(self, seen: Sighting) -> Duration {
+  @crystal_in(seen.boot).reaches(seen.taken - seen.switched_on)
+}
+
 fn expect_wake_within_budget(station: Station, wake: Event, edit spent: Usage) {
   end = min(station.start_of(wake.slot + 1), station.life().to)
   spent.awake += end - wake.time
@@ -456,7 +466,7 @@ fn expect_wake_within_budget(station: Station, wake: Event, edit spent: Usage) {
 // That may be off by 100 ppm of the sighting's age, and by a little rounding.
 fn expect_true_sighting(holder: Station, seen: Sighting, other: Station, time: Duration) {
   now = holder.crystal().shows(time)
-  truth = Crystal { switched_on: other.lives[seen.boot].from, drift: other.setup.drift }.shows(time)
+  truth = other.crystal_in(seen.boot).shows(time)
   expect (now - seen.switched_on - truth).abs() <= (now - seen.taken) / 10_000 + 100us
   expect seen.schedule == other.radio.meter.schedule
 }

@@ -120,13 +120,6 @@ spec fn is_same_news(held: Sighting, told: Sighting, packet: Packet, now: Durati
     and held.taken == told.taken + (now - packet.own.taken)
 }
 
-// Whether what's known of that radio is from this boot and time, or later.
-spec fn has_news_since(known: Directory, id: RadioId, boot: Size, taken: Duration) -> Bool {
-  known.entries.get(id) is some(entry)
-    and (entry.sighting.boot > boot
-      or (entry.sighting.boot == boot and entry.sighting.taken >= taken))
-}
-
 // If the radio was waiting for this sender, it returns the purpose of that appointment.
 pub fn Radio.receive(edit self, packet: Packet, now: Duration) -> Purpose? {
   claim @directory.last_heard(packet.sender) is not none
@@ -145,16 +138,18 @@ pub fn Radio.receive(edit self, packet: Packet, now: Duration) -> Purpose? {
       }
   }
 
-  // Hearsay never replaces newer news.
+  // Hearsay never replaces newer news, or the same news.
   claim every id, before in (old @directory).entries {
     id == packet.sender
-      or has_news_since(@directory, id, before.sighting.boot, before.sighting.taken)
+      or (@directory.entries.get(id) is some(entry)
+        and (entry.sighting == before.sighting or entry.sighting.was_heard_after(before.sighting)))
   }
 
   // Nor is it ignored if it's the newer.
   claim every told in packet.introductions {
-    taken = told.sighting.taken + (now - packet.own.taken)
-    told.id == @id or has_news_since(@directory, told.id, told.sighting.boot, taken)
+    told.id == @id
+      or (@directory.entries.get(told.id) is some(entry)
+        and not told.sighting.was_heard_after(entry.sighting))
   }
 
   lead = now - packet.own.taken

@@ -17,6 +17,13 @@ pub fn Sighting.shifted(self, lead: Duration) -> Sighting {
   Sighting { ..self, switched_on: @switched_on + lead, taken: @taken + lead }
 }
 
+// Whether the other radio was really heard later for this sighting than for that one. Only its own
+// clock can tell, since each clock that a sighting has passed through runs at its own rate.
+pub spec fn Sighting.was_heard_after(self, other: Sighting) -> Bool {
+  (reading, other_reading) = (@taken - @switched_on, other.taken - other.switched_on)
+  @boot > other.boot or (@boot == other.boot and reading > other_reading)
+}
+
 pub fn Sighting.is_newer_than(self, other: Sighting) -> Bool {
   @boot > other.boot or (@boot == other.boot and @taken > other.taken)
 }
