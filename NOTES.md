@@ -28,8 +28,7 @@
 - An appointment is skipped, and counts as missed, if the savings can't pay for its whole window.
 - An appointment that the visitor's own restart cuts short counts as neither kept nor missed.
 - Check-ins may spend at most half of what's earned for appointments. Introductions may spend it all.
-- Of two pieces of news from the same start of a radio, the newer is judged by the radios' own clocks.
-  What a radio says of itself always replaces what was known of it.
+- What a radio says of itself always replaces what was known of it.
 - A radio stays on the list of those heard after it leaves, until the listener restarts.
 - A reply is heard only by the radio that it answers. The broadcast and the reply are lost
   independently, so one radio can hear another without being heard.

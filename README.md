@@ -9,7 +9,7 @@ meetings and energy spent.
     out/main scenarios/base-camp.txt --no-introductions  # to see what introductions are worth
     out/main scenarios/base-camp.txt --details --seed 2
 
-In that scenario, introductions cut the median delay from 119 s to 21 s, and a passing runner finds
+In that scenario, introductions cut the median delay from 119 s to 20 s, and a passing runner finds
 all eight radios in reach instead of four. With no file, the scenario is read from standard input.
 The exit code is 1 for a mistake in the scenario, 2 for a wrong option or a file that can't be read,
 and 3 if the report can't be written. A day with 50 radios on a 1% budget takes about five seconds.
@@ -98,8 +98,8 @@ is only tested.
 
 **Old news**
 - Proved: a radio passes news on just as it holds it, and the receiver keeps its age. An introduction
-  never replaces newer news, and is never ignored if it's the newer. Newer means after more restarts,
-  or else more recent by the radios' own clocks.
+  replaces what was known exactly when it's the newer. Newer means after more restarts, or else heard
+  later by the clock of the radio that it's about, so no drift can make old news seem new.
 - Only tested: that a schedule from before a restart never comes back in a whole run. What a radio
   says of itself is always believed, so this relies on packets arriving at once.
 

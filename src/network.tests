@@ -452,7 +452,7 @@ fn Station.crystal_in(self, boot: Size) -> Crystal {
 
 // When this radio was really heard, for a sighting of it.
 fn Station.true_time_of(self, seen: Sighting) -> Duration {
-  @crystal_in(seen.boot).reaches(seen.taken - seen.switched_on)
+  @crystal_in(seen.boot).reaches(seen.reading)
 }
 
 fn expect_wake_within_budget(station: Station, wake: Event, edit spent: Usage) {
@@ -467,7 +467,7 @@ fn expect_wake_within_budget(station: Station, wake: Event, edit spent: Usage) {
 fn expect_true_sighting(holder: Station, seen: Sighting, other: Station, time: Duration) {
   now = holder.crystal().shows(time)
   truth = other.crystal_in(seen.boot).shows(time)
-  expect (now - seen.switched_on - truth).abs() <= (now - seen.taken) / 10_000 + 100us
+  expect (now - seen.switched_on() - truth).abs() <= (now - seen.taken) / 10_000 + 100us
   expect seen.schedule == other.radio.meter.schedule
 }
 

@@ -10,7 +10,7 @@ import ./meter { Meter }
 import ./schedule { Budget }
 import ./sighting { Sighting }
 
-// A packet's times are on its sender's clock, which showed `own.taken` when it was sent.
+// Each `taken` in a packet is on its sender's clock, which showed `own.taken` when it was sent.
 pub data Packet { sender: RadioId, own: Sighting, introductions: List<Introduction> = [] }
 pub data Introduction { id: RadioId, sighting: Sighting }
 
@@ -95,14 +95,14 @@ pub fn Radio.end_slot(edit self) -> List<Miss> {
 pub fn Radio.packet(self, now: Duration) -> Packet {
   claim result.sender == @id
   claim result.own.boot == @boot and result.own.schedule == @meter.schedule
-  claim result.own.switched_on == 0s and result.own.taken == now
+  claim result.own.taken == now and result.own.reading == now
 
   // News is passed on just as it's held, and so is no fresher for it.
   claim every told in result.introductions {
     @directory.entries.has(told.id) and @directory.entries[told.id].sighting == told.sighting
   }
 
-  own = Sighting { boot: @boot, schedule: @meter.schedule, switched_on: 0s, taken: now }
+  own = Sighting { boot: @boot, schedule: @meter.schedule, taken: now, reading: now }
   introductions = @directory.entries.filter_map((id, entry) => {
     :heard(at) = entry.standing else return none
     if now - at <= introduces_for { Introduction { id, sighting: entry.sighting } } else { none }
@@ -111,12 +111,12 @@ pub fn Radio.packet(self, now: Duration) -> Packet {
   Packet { sender: @id, own, introductions }
 }
 
-// Whether `held` is what a packet `told`, on the clock of a radio that received it at `now`. Both
-// of its times are as long ago as they were for the sender.
+// Whether `held` is what a packet `told`, on the clock of a radio that received it at `now`. It was
+// taken as long ago as it was for the sender.
 spec fn is_same_news(held: Sighting, told: Sighting, packet: Packet, now: Duration) -> Bool {
   held.boot == told.boot
     and held.schedule == told.schedule
-    and held.switched_on == told.switched_on + (now - packet.own.taken)
+    and held.reading == told.reading
     and held.taken == told.taken + (now - packet.own.taken)
 }
 

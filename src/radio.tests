@@ -22,7 +22,7 @@ test "a packet tells a radio when its sender was switched on" {
 
   expect radio.directory.last_heard(ben) == 50s
   seen = radio.directory.entries[ben].sighting
-  expect seen.boot == 3 and seen.schedule.small == 53 and seen.switched_on == 30s
+  expect seen.boot == 3 and seen.schedule.small == 53 and seen.switched_on() == 30s
 }
 
 // Runs a radio that hears nothing, and returns each appointment that it misses, with the second.
@@ -118,7 +118,7 @@ test "news of a restart moves the appointment, and older news doesn't move it ba
   _ = radio.receive(ben_introduces_cat(10s, boot: 1, cat_clock: 1s), now: 10s)
   _ = radio.receive(ben_introduces_cat(10s, boot: 0), now: 10.005s)
 
-  expect radio.directory.entries[cat].sighting.switched_on == 9s
+  expect radio.directory.entries[cat].sighting.switched_on() == 9s
   expect radio.directory.last_heard(cat) == 10s
   expect radio.visits_to_cat(12s) == [11, 11]
 }
@@ -128,10 +128,10 @@ test "after giving up on a radio, introductions to it are ignored for three minu
   _ = radio.receive(ben_introduces_cat(10s), now: 10s)
   expect radio.visits_to_cat(200s).size == 4
 
-  _ = radio.receive(ben_introduces_cat(200s), now: 200s)
+  _ = radio.receive(ben_introduces_cat(200s, cat_clock: 194s), now: 200s)
   expect radio.visits_to_cat(300s).is_empty()
 
-  _ = radio.receive(ben_introduces_cat(300s), now: 300s)
+  _ = radio.receive(ben_introduces_cat(300s, cat_clock: 294s), now: 300s)
   expect radio.visits_to_cat(1h).size == 4
 }
 
@@ -167,7 +167,7 @@ test "an introduction keeps its age, and the visit is widened to match" {
   _ = radio.run_alone(10m)
   _ = radio.receive(ben_remembers_cat(5m), now: 10m)
   seen = radio.directory.entries[cat].sighting
-  expect seen.taken == 5m and seen.switched_on == 5m - 4s
+  expect seen.taken == 5m and seen.switched_on() == 5m - 4s
 
   // Cat next wakes in 1.82 s. In five minutes, the clocks can move three slots apart either way.
   expect radio.visits_to_cat(602s) == [601]
@@ -176,14 +176,15 @@ test "an introduction keeps its age, and the visit is widened to match" {
 
 test "an introduction replaces what a radio heard for itself only if it's fresher" {
   var radio = Radio(ana, boot: 0, budget: 100)
-  _ = radio.receive(Radio(cat, boot: 0, budget: 100).packet(4.002s), now: 9m)
+  (cat_clock, is_fresher) = each((4s + 1us, false), (4s, false), (4s - 1us, true))
+  _ = radio.receive(Radio(cat, boot: 0, budget: 100).packet(cat_clock), now: 9m)
   heard = radio.directory.entries[cat].sighting
 
-  _ = radio.receive(ben_remembers_cat(each(1m, 1m + 1us, 5m)), now: 10m)
-  expect radio.directory.entries[cat].sighting == heard
-
-  _ = radio.receive(ben_remembers_cat(1m - 1us), now: 10m)
-  expect radio.directory.entries[cat].sighting.taken == 9m + 1us
+  // It makes no difference how long ago Ben's clock says that it was.
+  age = each(1m - 1us, 1m, 1m + 1us, 5m)
+  _ = radio.receive(ben_remembers_cat(age), now: 10m)
+  expect radio.directory.entries[cat].sighting
+    == if is_fresher { Sighting { ..heard, taken: 10m - age, reading: 4s } } else { heard }
 }
 
 // Ben heard Cat 2 ms before Ana did. His clock is 50 ppm slow, so it loses 3 ms in a minute.
@@ -214,8 +215,9 @@ test "the rest after giving up ends at three minutes, or with news of a restart"
   (rest, boot, visits) = each((3m - 1us, 1, 0), (3m, 1, 4), (1s, 2, 4))
   (tired, gave_up) = ana_after_giving_up()
   var radio = copy tired
-  _ = radio.run_alone(gave_up + rest)
-  _ = radio.receive(ben_introduces_cat(10s, boot), now: gave_up + rest)
+  now = gave_up + rest
+  _ = radio.run_alone(now)
+  _ = radio.receive(ben_introduces_cat(now, boot, cat_clock: now - 6s), now)
   expect radio.visits_to_cat(1h).size == visits
 }
 

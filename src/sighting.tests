@@ -1,6 +1,6 @@
 // Primes 251 and 257, so it wakes at 2.5 s, 2.56 s, 5.01 s and so on.
 fn sighting_at_zero() -> Sighting {
-  Sighting { boot: 0, schedule: schedule.choose(100), switched_on: 0s, taken: 0s }
+  Sighting { boot: 0, schedule: schedule.choose(100), taken: 0s, reading: 0s }
 }
 
 test "a fresh sighting needs one slot, and an hour-old one needs 73" {

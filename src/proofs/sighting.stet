@@ -14,7 +14,7 @@ spec fn overlaps(
   spare = 1_000
   window_opens = (window.first - 1) * length - seen.taken.micros()
   window_closes = window.last * length - seen.taken.micros()
-  slot_begins = seen.switched_on.micros() + (slot - 1) * length - seen.taken.micros()
+  slot_begins = (slot - 1) * length - seen.reading.micros()
   (slot_begins + spare) * our_rate <= window_closes * their_rate
     and window_opens * their_rate <= (slot_begins + length - spare) * our_rate
 }
@@ -33,7 +33,7 @@ const longest_reading = 24h * 365 * 1_000
 proof fn margin_covers_drift(seen: Sighting, window: Window, slot: Int, age: Int) {
   spec length = clock.slot_length.micros()
 
-  require age == seen.switched_on.micros() + (slot - 1) * length + length / 2 - seen.taken.micros()
+  require age == (slot - 1) * length + length / 2 - seen.reading.micros()
   require 0 <= age <= 25h.micros()
   require (window.first - 1) * length - seen.taken.micros() <= age - age / 10_000
   require window.last * length - seen.taken.micros() >= age + age / 10_000
