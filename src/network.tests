@@ -93,6 +93,23 @@ test "radios that part and return between check-ins find each other by the next 
   expect results.encounters.filter_map(one => one.discovery?.means) == [Means.primes, :check_in]
 }
 
+// One of them hears the other at some time, and its reply is lost. It comes back to check in, and
+// this time its call is heard, and the reply to that is lost.
+test "a check-in that completes a discovery gets the credit, even if the reply is lost" {
+  results = run_text("""
+    run 15m
+    range 0
+    seed 34
+    loss 40%
+    party camp
+      at 0s 0 0
+      radio ana budget 1%
+      radio ben budget 1%
+    """)
+
+  expect results.encounters[0].discovery?.means == :check_in
+}
+
 test "the seed switches a radio on at some time in the first minute" {
   waits = List.filled_by(100, seed => {
     1m
