@@ -376,6 +376,26 @@ test "drift within tolerance misses no appointment" (expedition: Expedition, los
   expect run(expedition.plan(each(0, loss), drift_times: 1)).total(:drifted) == 0
 }
 
+// They part for a moment every five minutes, and then have to find each other again.
+test "two radios that are alone find each other only by their primes or a check-in" (
+  budgets: [QuickBudget; 2],
+  drift: scenario.Drift,
+  loss: scenario.Loss,
+  seed: u16,
+) {
+  var text = "run 2h\nrange 0\nseed {seed}\nparty camp\nat 0s 0 0\nradio ana budget 1%\n"
+  text += "party ridge\nradio ben budget 1% drift {each(0, drift)}\n"
+  for trip in 1..24 {
+    text += "at {5m * trip} 0 0\nat {5m * trip + 1s} 1 0\nat {5m * trip + 2s} 0 0\n"
+  }
+
+  var plan = Scenario { ..scenario_file.parse(text), loss }
+  for id, budget in budgets { plan.radios[id].budget = budget }
+  for encounter in run(plan).encounters {
+    expect encounter.discovery?.means is none | some(:primes | :check_in)
+  }
+}
+
 test "a radio is listed as heard only if it was heard in range" (
   expedition: Expedition,
   loss: scenario.Loss,
