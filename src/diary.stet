@@ -45,6 +45,16 @@ pub fn Diary.first_booked_slot(self) -> Slot? {
   earliest
 }
 
+// The purpose of each appointment whose window includes `slot`.
+pub fn Diary.due_in(self, slot: Slot) -> Map<RadioId, Purpose> {
+  var due = Map<RadioId, Purpose>()
+  for peer, booking in @booked {
+    if booking.window.first <= slot <= booking.window.last { due[peer] = booking.purpose }
+  }
+
+  due
+}
+
 // Whether an appointment for this purpose is due. It's only worth waking for one if the savings can
 // pay for the rest of its window.
 pub fn Diary.can_afford(self, purpose: Purpose, slot: Slot, savings: Int) -> Bool {

@@ -42,7 +42,13 @@ pub data Results {
 }
 
 // A radio and its hardware. Its count of restarts is the index of its current life.
-data Station { radio: Radio, lives: List<Span>, usage: Usage = Usage {}, setup: Setup }
+data Station {
+  radio: Radio,
+  lives: List<Span>,
+  usage: Usage = Usage {},
+  setup: Setup,
+  woke_for: Map<RadioId, Purpose> = Map(),  // noted as it wakes, since packets change its diary
+}
 
 fn Station.life(self) -> Span { @lives[@radio.boot] }
 
@@ -124,6 +130,7 @@ fn Network.begin_slot(edit self, event: Event) {
   if not station.radio.begin_slot(event.slot) { return }
 
   station.usage.awake += end - event.time
+  station.woke_for = station.radio.visits_in(event.slot)
   @broadcast(event.id, event.time)
   @awake.push(event.id)
 }
@@ -149,14 +156,11 @@ fn Network.broadcast(edit self, caller: RadioId, time: Duration) {
   call = @packet_from(caller, time)
   for listener in listeners {
     if @loses_packet(caller, listener, time) { continue }
-    var kept = @deliver(call, listener, time)
+    @deliver(call, listener, time)
     is_answered = not @loses_packet(listener, caller, time)
-    if is_answered {
-      kept_by_caller = @deliver(@packet_from(listener, time), caller, time)
-      kept = kept else kept_by_caller
-    }
+    if is_answered { @deliver(@packet_from(listener, time), caller, time) }
 
-    means = @means(caller, listener, kept)
+    means = @means(caller, listener)
     edit encounter =
       @links.between(caller, listener).encounter_at(time) else panic("a listener is in range")
     encounter.record(listener, time, means)
@@ -177,17 +181,16 @@ fn Network.loses_packet(edit self, sender: RadioId, receiver: RadioId, time: Dur
   is_lost
 }
 
-// Returns the purpose of the appointment that the packet kept, if it kept one.
-fn Network.deliver(edit self, packet: Packet, receiver: RadioId, time: Duration) -> Purpose? {
+fn Network.deliver(edit self, packet: Packet, receiver: RadioId, time: Duration) {
   edit station = @stations[receiver]
   kept = station.radio.receive(packet, station.crystal().shows(time))
   if kept is some(purpose) { @appointments.increment((purpose, Fate.kept)) }
-  kept
 }
 
-fn Network.means(self, a: RadioId, b: RadioId, kept: Purpose?) -> Means {
-  if @stations[a].is_in_prime_slot() and @stations[b].is_in_prime_slot() { return :primes }
-  match kept {
+// Says why two radios are awake together. If each woke for the other, the listener woke first.
+fn Network.means(self, caller: RadioId, listener: RadioId) -> Means {
+  if [caller, listener].all(id => @stations[id].is_in_prime_slot()) { return :primes }
+  match @stations[listener].woke_for.get(caller) else @stations[caller].woke_for.get(listener) {
     some(:introduction) => :introduction
     some(:check_in) => :check_in
     none => :chance

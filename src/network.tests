@@ -110,6 +110,23 @@ test "a check-in that completes a discovery gets the credit, even if the reply i
   expect results.encounters[0].discovery?.means == :check_in
 }
 
+// The mast introduces Ben to Ana, who wakes for him at 10.03 s. That's also when Cat first wakes.
+test "a visitor finds the radio that it woke for by introduction, and any other by chance" {
+  results = run_text("""
+    run 11s
+    range 0
+    party camp
+      at 0s 0 0
+      radio ana budget 10% on 8s
+      radio ben budget 1% on 0s
+      radio cat budget 1% on 7.53s
+      radio mast budget 100% on 0s
+    """)
+
+  expect results.encounters.filter(one => one.low == 0).filter_map(one => one.discovery?.means)
+    == [Means.introduction, :chance, :primes]
+}
+
 test "the seed switches a radio on at some time in the first minute" {
   waits = List.filled_by(100, seed => {
     1m

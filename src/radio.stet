@@ -85,6 +85,11 @@ fn Radio.reason_for_extra_slot(self, slot: Slot) -> Purpose? {
   if @diary.can_afford(:check_in, slot, left_for_check_ins) { :check_in } else { none }
 }
 
+// Whom the radio would wake for in `slot`, and why. In a prime slot, it wakes for nobody's sake.
+pub fn Radio.visits_in(self, slot: Slot) -> Map<RadioId, Purpose> {
+  if @meter.schedule.wakes_in(slot) { Map() } else { @diary.due_in(slot) }
+}
+
 // Returns the appointments that have now been missed.
 pub fn Radio.end_slot(edit self) -> List<Miss> {
   require @meter.slot >= 1

@@ -98,6 +98,17 @@ test "an introduced radio is visited at its next wake, and only then listed as h
   expect radio.directory.last_heard(cat) == 11.01s
 }
 
+// Slot 1,028 is one of Ana's own, as 4 × 257.
+test "a radio wakes for a visit only during its window, and not in a prime slot" {
+  var radio = ana_after_meeting(100)
+  (cat_clock, slot, is_prime) = each((4s, 1_102, false), (4.74s, 1_028, true))
+  _ = radio.receive(ben_introduces_cat(10s, cat_clock: cat_clock), now: 10s)
+
+  expect radio.diary.due_in(slot) == Map.of_pairs([(cat, Purpose.introduction)])
+  expect radio.visits_in(slot) == if is_prime { Map() } else { radio.diary.due_in(slot) }
+  expect radio.visits_in(slot + each(-1, 1)).is_empty()
+}
+
 test "a radio passes on only those that it heard itself in the last five minutes" {
   var radio = ana_after_meeting(100)
   _ = radio.receive(ben_introduces_cat(10s), now: 10s)
