@@ -21,6 +21,18 @@ test "parties that are exactly the range apart can hear each other" {
   expect times_in_range(camp(), route([(0s, 30.0, 40.0)]), 50.0, 1h) == [Span { from: 0s, to: 1h }]
 }
 
+test "parties that walk exactly the range apart are in range, whenever the run ends" {
+  lead = route([(0s, 300.0, 0.0), (1h, 1300.0, 0.0)])
+  rear = route([(0s, 0.0, 0.0), (1h, 1000.0, 0.0)])
+  end = 1m * each(1..=60)
+  expect times_in_range(lead, rear, 300.0, end) == [Span { from: 0s, to: end }]
+}
+
+test "a party that only touches the edge of range, on a slant, is never in range" {
+  walk = route([(0s, -4100.0, 3700.0), (2h, 3100.0, -1700.0)])
+  expect times_in_range(camp(), walk, 500.0, 3h).is_empty()
+}
+
 fn wander(legs: [(u8, i8, i8)]) -> Route {
   var stops = camp(), time = 0s
   for (seconds, x, y) in legs {
