@@ -54,6 +54,85 @@ test "the spans agree with the distance" (a: [(u8, i8, i8)], b: [(u8, i8, i8)], 
   }
 }
 
+// With a range of 15, the first four are on its edge, and the last four are the ends of two lines
+// that touch it.
+const offsets: List<(Int, Int)> = [
+  (15, 0),
+  (9, 12),
+  (-12, 9),
+  (0, -15),
+  (0, 0),
+  (21, 3),
+  (-15, 30),
+  (15, 9),
+  (15, -33),
+]
+
+type Offset = Int where 0 <= it < 9
+type Pace = Int where 1 <= it <= 60
+
+// The leader reaches 3x, 3y after another 3 × `pace` seconds. The follower is then that far from
+// it.
+data Stage { pace: Pace, x: i8, y: i8, offset: Offset }
+
+// The follower has one more waypoint, a third of the way along each leg.
+fn convoy(stages: [Stage]) -> (Route, Route) {
+  var leader = camp(), follower = camp()
+  for stage in stages {
+    last = follower[follower.size - 1]
+    (dx, dy) = offsets[stage.offset]
+    place = Point { x: 3.0 * F64(stage.x), y: 3.0 * F64(stage.y) }
+    (x, y) = (place.x + F64(dx), place.y + F64(dy))
+    third = Point { x: (2.0 * last.place.x + x) / 3.0, y: (2.0 * last.place.y + y) / 3.0 }
+    leader.push(Waypoint { time: last.time + 3s * stage.pace, place })
+    follower.push(Waypoint { time: last.time + 1s * stage.pace, place: third })
+    follower.push(Waypoint { time: last.time + 3s * stage.pace, place: Point { x, y } })
+  }
+
+  (leader, follower)
+}
+
+// This uses only whole numbers, so it's exact.
+fn convoy_is_in_range(stages: [Stage], time: Duration) -> Bool {
+  var x = 0, y = 0, elapsed = max(time, 0s).micros()
+  for stage in stages {
+    (next_x, next_y) = offsets[stage.offset]
+    length = (3s * stage.pace).micros()
+    if elapsed < length {
+      gap_x = i128(x * (length - elapsed) + next_x * elapsed)
+      gap_y = i128(y * (length - elapsed) + next_y * elapsed)
+      return gap_x * gap_x + gap_y * gap_y <= i128(15 * length) * (15 * length)
+    }
+
+    x = next_x
+    y = next_y
+    elapsed -= length
+  }
+
+  x * x + y * y <= 15 * 15
+}
+
+test "at the edge of range, the spans agree with exact arithmetic" (stages: [Stage; 5], cut: u8) {
+  (leader, follower) = convoy(stages)
+  end = 1s + 3s * cut
+  spans = times_in_range(leader, follower, 15.0, end)
+
+  // A span's ends are rounded to the microsecond.
+  for i, span in spans {
+    expect [span.from + 1us, span.to - 1us].all(time => convoy_is_in_range(stages, time))
+    if i > 0 {
+      expect not convoy_is_in_range(stages, (spans[i - 1].to + span.from) / 2)
+    }
+  }
+
+  for seconds in 0..end.seconds() {
+    time = 1s * seconds
+    (before, after) =
+      (convoy_is_in_range(stages, time - 1us), convoy_is_in_range(stages, time + 1us))
+    if before == after { expect spans.any(span => span.has(time)) == before }
+  }
+}
+
 test "common keeps the times that are in both lists, and doesn't join spans that touch" {
   lives = [Span { from: 1s, to: 4s }, Span { from: 4s, to: 9s }]
   expect common(lives, [Span { from: 0s, to: 1s }, Span { from: 3s, to: 6s }])
