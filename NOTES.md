@@ -35,7 +35,8 @@
 - `--no-introductions` keeps the same primes and still checks in.
 - If a missed appointment has several causes, the report gives the first of: over budget, packet lost,
   off or restarted, out of range, clock drift.
-- Radios in one party are in the same place. Two that are exactly the range apart are in range.
+- Radios in one party are in the same place. Two that are exactly the range apart, to the
+  micrometer, are in range. Touching that edge for an instant isn't an encounter.
 - Where times of loss overlap, the one that's listed last applies. Overlapping restarts merge, and a
   `restart` has to come below its radio's line.
 - Times go up to 100 years, which keeps the arithmetic exact.

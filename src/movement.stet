@@ -27,6 +27,8 @@ fn Point.minus(self, other: Point) -> Point { Point { x: @x - other.x, y: @y - o
 
 fn Point.dot(self, other: Point) -> F64 { @x * other.x + @y * other.y }
 
+fn Point.length(self) -> F64 { @dot(self).sqrt() }
+
 fn Point.moved(self, step: Point, times: F64) -> Point {
   Point { x: @x + step.x * times, y: @y + step.y * times }
 }
@@ -70,21 +72,34 @@ pub fn times_in_range(a: Route, b: Route, range: F64, end: Duration) -> List<Spa
   spans
 }
 
+// A distance within this many meters of the range counts as exactly the range. It's far more than
+// the rounding of any position on Earth, so rounding can't decide which side of the edge it's on.
+const edge_width = 1e-6
+
 // During a leg neither party turns, so the gap between them moves along a straight line. It's in
 // range for an equal time on either side of its closest approach.
 fn part_in_range(leg: Span, start_gap: Point, end_gap: Point, range: F64) -> Span? {
+  starts_in_range = start_gap.length() <= range + edge_width
+  ends_in_range = end_gap.length() <= range + edge_width
+  if starts_in_range and ends_in_range { return leg }
+
   step = end_gap.minus(start_gap)
-  if step.dot(step) == 0.0 {
-    return if start_gap.dot(start_gap) <= range * range { leg } else { none }
+  if step.dot(step) == 0.0 { return none }
+  closest_at = -start_gap.dot(step) / step.dot(step)
+
+  // Touching the edge takes no time.
+  if start_gap.moved(step, closest_at.clamp(0.0, 1.0)).length() >= range - edge_width {
+    return none
   }
 
-  closest_at = -start_gap.dot(step) / step.dot(step)
   closest = start_gap.moved(step, closest_at)
   room = range * range - closest.dot(closest)
+
+  // Only rounding gets here, on a walk far longer than any on Earth.
   if room < 0.0 { return none }
   half = (room / step.dot(step)).sqrt()
-  from = leg.time_at(closest_at - half)
-  to = leg.time_at(closest_at + half)
+  from = if starts_in_range { leg.from } else { leg.time_at(closest_at - half) }
+  to = if ends_in_range { leg.to } else { leg.time_at(closest_at + half) }
   if from < to { Span { from, to } } else { none }
 }
 

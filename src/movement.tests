@@ -33,6 +33,13 @@ test "a party that only touches the edge of range, on a slant, is never in range
   expect times_in_range(camp(), walk, 500.0, 3h).is_empty()
 }
 
+test "a walk that's too long for floats to follow doesn't panic" {
+  far = F64(Int.max_value())
+  walk = route([(776_188_539_885_313us, -far, far), (2_897_406_387_309_869us, 0.0, 300.0)])
+  stay = route([(2_398_550_057_684_971us, 1.0, 1.0)])
+  expect times_in_range(stay, walk, 300.0, 24h * 365 * 100).size == 1
+}
+
 fn wander(legs: [(u8, i8, i8)]) -> Route {
   var stops = camp(), time = 0s
   for (seconds, x, y) in legs {
@@ -120,9 +127,11 @@ test "at the edge of range, the spans agree with exact arithmetic" (stages: [Sta
   // A span's ends are rounded to the microsecond.
   for i, span in spans {
     expect [span.from + 1us, span.to - 1us].all(time => convoy_is_in_range(stages, time))
-    if i > 0 {
-      expect not convoy_is_in_range(stages, (spans[i - 1].to + span.from) / 2)
-    }
+    if i == 0 { continue }
+
+    // Between two spans, they may touch the edge for an instant.
+    between = (spans[i - 1].to + span.from) / 2
+    expect not [between, between + 1us].all(time => convoy_is_in_range(stages, time))
   }
 
   for seconds in 0..end.seconds() {
