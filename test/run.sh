@@ -48,6 +48,14 @@ expect_budgets_kept 60
 # Another process gives the same report, to the byte.
 "$PROGRAM" thrifty | cmp - out
 
+# Two hundred radios in one camp all find each other, although each packet introduces up to 199.
+{
+  printf 'run 10m\nrange 300\nparty camp\nat 0s 0 0\n'
+  for id in $(seq 200); do echo "radio r$id budget 1%"; done
+} | "$PROGRAM" > out
+expect_line '^within camp +19900 +19900 +0 +0 +0 '
+expect_budgets_kept 200
+
 # The longest run, the widest budgets and drifts, and the farthest places.
 "$PROGRAM" > out <<'END'
 run 100y
