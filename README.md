@@ -13,6 +13,7 @@ In that scenario, introductions cut the median delay from 119 s to 20 s, and a p
 all eight radios in reach instead of four. With no file, the scenario is read from standard input.
 The exit code is 1 for a mistake in the scenario, 2 for a wrong option or a file that can't be read,
 and 3 if the report can't be written. A day with 50 radios on a 1% budget takes about five seconds.
+Twice as many radios in one place take about eight times as long.
 
 ## What each radio does
 - **It wakes on two primes.** Time is cut into 10 ms slots. The radio takes the first two consecutive
@@ -94,14 +95,15 @@ is only tested.
   clocks that show up to 1,000 years.
 - Only tested: how soon and how wide the window is, that the radio books it and stays awake for it,
   that news is still good enough after passing through other radios' clocks, and therefore that
-  drift within 50 ppm costs no appointment in a whole run.
+  drift costs no appointment in a run where every clock is within 50 ppm. One clock that's further off
+  can also spoil the introductions that it makes between others.
 
 **Old news**
 - Proved: a radio passes news on just as it holds it, and the receiver keeps its age. An introduction
   replaces what was known exactly when it's the newer. Newer means after more restarts, or else heard
   later by the clock of the radio that it's about, so no drift can make old news seem new.
-- Only tested: that a schedule from before a restart never comes back in a whole run. What a radio
-  says of itself is always believed, so this relies on packets arriving at once.
+- Only tested: whom a radio introduces, and that what it knows never gets older in a whole run. What a
+  radio says of itself is always believed, so this relies on packets arriving at once.
 
 **Repeating a run**
 - Checked by the compiler: parsing a scenario, running it and laying out the report use no real clock,
@@ -112,6 +114,6 @@ about calls that return. Overflow, indexes and the order of a radio's slots are 
 where a failed check stops the program.
 
 Also only tested: that introductions speed up discovery, and the retries, packet losses, causes given
-for missed appointments, movement, scenario reader and report.
+for discoveries and for missed appointments, movement, scenario reader and report.
 
 Packets arrive at once and never collide, they have no size limit, and radios don't lie.
