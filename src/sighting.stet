@@ -40,7 +40,8 @@ pub fn Sighting.window_after(self, time: Duration) -> Window {
 
   // Drift can't make the holder miss the other radio. The margin is 100 ppm where the worst case is
   // 100.005, so this can't be promised of a sighting that's many days old.
-  spec is_recent = time - @taken <= 24h and time <= longest_reading and @reading <= longest_reading
+  spec is_recent =
+    time - @taken <= 24h and time <= longest_reading and @switched_on() >= -longest_reading
   claim if is_recent {
     any slot: Slot { @schedule.wakes_in(slot) and catches(self, result, slot) }
   }
