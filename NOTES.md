@@ -1,21 +1,9 @@
 # Notes
 
 ## Open questions about the spec
-- **Does the waking budget cover the prime schedule too, or only the extra appointments?** It's taken
-  to cover both, which is the stricter reading.
-- **Over what period is the budget measured?** From power-on up to any moment, as a battery would
-  measure it. So a radio can save up while it's alone, and spend that in a burst at camp.
-- **How do two radios "arrange" a check-in?** An agreement could be lost on the air, so there's a
-  convention instead: each plans to wake for one of the other's prime slots, and whichever visit
-  comes first serves for both.
-- **What is a "missed meeting"?** Both readings are reported: two radios that parted without finding
-  each other, and an appointment at which the other radio wasn't heard.
-- **Should radios guard against a neighbor's faulty clock?** They don't. News is aged by the clock of
-  whoever holds it, so an introducer that's 500 ppm slow can make two perfect clocks miss each other.
-  Their primes still bring them together. Wider windows would cover more, and cost more energy.
-- **Should packets collide, take time or have a size limit?** They don't, which flatters a large camp:
-  among 200 radios, one 10 ms slot carries up to 199 schedules each way. A limit would slow discovery,
-  and delays would need a check on the age of what a radio says of itself.
+- **How does LOG list different radios' events at the very same instant?** The ticket gives both an
+  order of radios and an order of events. The order of events is taken to decide what happens, and
+  the order of radios how it's listed. So one radio's `lost` can be above another's `here`.
 
 ## Rules that must always hold
 1. Without loss or drift, two radios that stay in range meet within the bound calculated from their
@@ -27,8 +15,19 @@
    passed on the news, are within tolerance.
 5. Old news never replaces newer news, so a schedule from before a restart can't come back.
 6. The same scenario and seed always give the same report.
+7. A radio is `here` exactly when the watch itself has heard it within the silence, since starting.
+   No introduction makes it here, or ends its being overdue.
+8. The log and the roll always agree on who's here and who's overdue.
+9. Watching changes nothing that any radio does, and the `silence`, `roll` and `due` lines change no
+   report but the watch's.
 
 ## Other rules that a user would notice
+- The budget covers primes and appointments together, from power-on up to any moment. So a radio can
+  save up while it's alone, and spend that in a burst at camp.
+- A check-in isn't agreed over the air. Each radio plans to wake for one of the other's prime slots,
+  and whichever visit comes first serves for both.
+- A "missed meeting" is reported in both senses: two radios that parted without finding each other,
+  and an appointment at which the other radio wasn't heard.
 - A missed appointment is tried again at the other radio's next wake, then after 15 s, then after a
   minute. After that the radio gives up, and ignores introductions to that radio for three minutes,
   unless they say that it has restarted.
@@ -49,3 +48,10 @@
 - Where times of loss overlap, the one that's listed last applies. Overlapping restarts merge, and a
   `restart` has to come below its radio's line.
 - Times go up to 100 years, which keeps the arithmetic exact.
+- A radio that's heard at the very instant that its silence would run out stays here, with no event.
+- A silence that runs out exactly at the run's end is logged, since the last roll shows it. A restart
+  at that instant is outside the run.
+- The whole silence that the watch waits for before judging is on its own clock too. A due time that
+  was put off is judged by who's here when the wait ends.
+- `nearby` goes by the newest news that the watch holds, as aged by the clocks that it passed through.
+- `in fact` goes by the distance at that instant, so a party that's just crossing the edge is in range.
