@@ -17,10 +17,14 @@ pub data Scenario {
   storms: List<Storm>,
   parties: List<Party>,
   radios: List<Setup>,  // a radio's id is its place in this list
+  silence: Duration,    // how long the watch goes without hearing a radio before it's lost
+  rolls: List<Duration>,
+  dues: List<Due>,
 }
 
 pub data Storm { during: Span, loss: Loss }
 pub data Party { name: Text, route: Route }
+pub data Due { party: Size, at: Duration }
 
 pub data Setup {
   name: Text,

@@ -1,14 +1,16 @@
 // Reads a scenario from text, in the format that README.md describes.
 import time
 import ./movement { Point, Route, Span, Waypoint }
-import ./scenario { Drift, Loss, Party, Restart, Scenario, Setup, Storm }
+import ./scenario { Drift, Due, Loss, Party, Restart, Scenario, Setup, Storm }
 import ./schedule { Budget }
 
 // This keeps every sum of times, and every count of slots times a budget, inside an Int.
 const longest_time = 24h * 365 * 100
 
+const default_silence = 10m
+
 pub table Problem  | message: Str {
-  unknown_line     | "expected run, range, seed, loss, party, at, radio or restart"
+  unknown_line     | "expected run, range, seed, loss, party, at, radio, restart, silence, roll or due"
   bad_run          | "expected `run TIME`, with a time above 0s"
   bad_range        | "expected `range METERS`, with a whole number from 0"
   bad_seed         | "expected `seed NUMBER`, with a whole number"
@@ -17,15 +19,20 @@ pub table Problem  | message: Str {
   bad_waypoint     | "expected `at TIME X Y`, with whole meters"
   bad_radio        | "expected `radio NAME budget PERCENT [drift PPM] [on TIME]`"
   bad_restart      | "expected `restart NAME at TIME [for TIME]`"
+  bad_silence      | "expected `silence TIME`, with a time above 0s"
+  bad_roll         | "expected `roll at TIME`"
+  bad_due          | "expected `due PARTY at TIME`"
   bad_time         | "expected a time from 0s to 100y, such as 90s or 1h30m"
   bad_budget       | "a budget is from 0.01% to 100%, with at most two decimals"
   bad_chance       | "a loss is from 0% to 100%, with at most two decimals"
   bad_drift        | "a drift is a whole number from -999999 to 999999"
   out_of_order     | "this time has to be later than the one before it"
+  too_late         | "this time has to be before the run's end"
   repeated_setting | "this was already set"
   repeated_name    | "this name is already taken"
   no_party         | "a `party` line has to come first"
   unknown_radio    | "no radio above has this name"
+  unknown_party    | "no party above has this name"
   no_waypoint      | "this party needs an `at` line"
   no_run           | "the scenario needs a `run` line"
   no_range         | "the scenario needs a `range` line"
@@ -35,6 +42,9 @@ pub data Invalid { line: Int?, problem: Problem }
 
 data PartyDraft { name: Text, line: Int, waypoints: List<Waypoint> = [] }
 
+// A time that has to be before the run's end, which a later line may give.
+data TimeInRun { at: Duration, line: Int }
+
 data Draft {
   length: Duration? = none,
   range: Size? = none,
@@ -43,6 +53,10 @@ data Draft {
   storms: List<Storm> = [],
   parties: List<PartyDraft> = [],
   radios: List<Setup> = [],
+  silence: Duration? = none,
+  rolls: List<Duration> = [],
+  dues: List<Due> = [],
+  times_in_run: List<TimeInRun> = [],
 }
 
 pub fn parse(text: Str) -> Scenario uses nothing {
@@ -64,16 +78,29 @@ fn Draft.finish(self) -> Scenario {
     Party { name: party.name, route }
   })
 
-  seed = @seed else 1
-  loss = @loss else 0
-  Scenario { length, range, seed, loss, storms: @storms, parties, radios: @radios }
+  if @times_in_run.first_where(given => given.at >= length) is some(late) {
+    fail Invalid { line: late.line, problem: :too_late }
+  }
+
+  Scenario {
+    length,
+    range,
+    seed: @seed else 1,
+    loss: @loss else 0,
+    storms: @storms,
+    parties,
+    radios: @radios,
+    silence: @silence else default_silence,
+    rolls: @rolls,
+    dues: @dues,
+  }
 }
 
 fn Draft.read(edit self, words: [Str], line: Int) {
   keyword = words.first() else return
   rest = words[1..]
   match keyword {
-    "run" => set_once(edit @length, read_length(rest))
+    "run" => set_once(edit @length, read_length(rest, :bad_run))
     "range" => set_once(edit @range, read_range(rest))
     "seed" => set_once(edit @seed, only_number(rest) else fail Problem.bad_seed)
     "loss" => @read_loss(rest)
@@ -81,6 +108,9 @@ fn Draft.read(edit self, words: [Str], line: Int) {
     "at" => @read_waypoint(rest)
     "radio" => @read_radio(rest)
     "restart" => @read_restart(rest)
+    "silence" => set_once(edit @silence, read_length(rest, :bad_silence))
+    "roll" => @read_roll(rest, line)
+    "due" => @read_due(rest, line)
     else => fail Problem.unknown_line
   }
 }
@@ -90,10 +120,10 @@ fn set_once<T>(edit setting: T?, take value: T) {
   setting = value
 }
 
-fn read_length(words: [Str]) -> Duration {
-  [word] = words else fail Problem.bad_run
+fn read_length(words: [Str], problem: Problem) -> Duration {
+  [word] = words else fail problem
   length = read_time(word)
-  if length == 0s { fail Problem.bad_run }
+  if length == 0s { fail problem }
   length
 }
 
@@ -162,6 +192,21 @@ fn Draft.read_restart(edit self, words: [Str]) {
 
   edit radio = @radios.first_where(radio => radio.name == words[0]) else fail Problem.unknown_radio
   radio.restarts.push(restart)
+}
+
+fn Draft.read_roll(edit self, words: [Str], line: Int) {
+  ["at", when] = words else fail Problem.bad_roll
+  at = read_time(when)
+  @rolls.push(at)
+  @times_in_run.push(TimeInRun { at, line })
+}
+
+fn Draft.read_due(edit self, words: [Str], line: Int) {
+  [name, "at", when] = words else fail Problem.bad_due
+  party = @parties.find_where(party => party.name == name) else fail Problem.unknown_party
+  at = read_time(when)
+  @dues.push(Due { party, at })
+  @times_in_run.push(TimeInRun { at, line })
 }
 
 fn only_number(words: [Str]) -> Int? {

@@ -13,6 +13,11 @@ const every_kind_of_line = """
     at 1h 0 0
   restart ana at 30m for 1m
   restart ana at 40m
+  silence 90s
+  roll at 1h
+  roll at 0s
+  due ridge at 70m
+  due camp at 5m
   """
 
 test "every kind of line is read" {
@@ -25,6 +30,9 @@ test "every kind of line is read" {
   restarts = [Restart { at: 30m, downtime: 1m }, Restart { at: 40m, downtime: 0s }]
   expect plan.radios
     == [Setup { name: "ana", party: 1, budget: 50, drift: -40, switched_on: 3s, restarts }]
+
+  expect plan.silence == 90s and plan.rolls == [1h, 0s]
+  expect plan.dues == [Due { party: 1, at: 70m }, Due { party: 0, at: 5m }]
 }
 
 const mistakes: List<(Text, Problem)> = [
@@ -52,6 +60,15 @@ const mistakes: List<(Text, Problem)> = [
   ("radio ben budget 1% drift -1000000", :bad_drift),
   ("restart ana", :bad_restart),
   ("restart ben at 1m", :unknown_radio),
+  ("silence", :bad_silence),
+  ("silence 0s", :bad_silence),
+  ("silence -1m", :bad_time),
+  ("roll 5m", :bad_roll),
+  ("roll at 1h", :too_late),
+  ("due camp 5m", :bad_due),
+  ("due camp at noon", :bad_time),
+  ("due camp at 1h", :too_late),
+  ("due ana at 5m", :unknown_party),
 ]
 
 test "a mistake is reported with its line" {
@@ -64,6 +81,14 @@ expect parse("") fails Invalid { line: none, problem: :no_run }
 expect parse("run 1h") fails Invalid { line: none, problem: :no_range }
 expect parse("radio ana budget 1%") fails Invalid { line: 1, problem: :no_party }
 expect parse("at 0s 0 0") fails Invalid { line: 1, problem: :no_party }
+expect parse("silence 1m\nsilence 1m") fails Invalid { line: 2, problem: :repeated_setting }
+expect parse("due camp at 1m\nparty camp") fails Invalid { line: 1, problem: :unknown_party }
+expect parse("run 1h\nrange 0").silence == 10m
+
+test "the first time that's too late is reported, even above the `run` line" {
+  text = "party camp\nat 0s 0 0\nroll at 59m\ndue camp at 2h\nroll at 1h\nrun 1h\nrange 0"
+  expect parse(text) fails Invalid { line: 4, problem: :too_late }
+}
 
 test "damaged text is read or refused, without a panic" (position: u16, new_byte: u8?) {
   var input = copy every_kind_of_line.bytes
