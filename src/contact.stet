@@ -37,7 +37,7 @@ fn Contact.is_recent(self, reading: Duration, time: Duration) -> Bool {
 }
 
 // Logs the radio as lost if its silence has run out by `time`.
-pub fn Contact.check_silence(edit self, time: Duration) {
+fn Contact.check_silence(edit self, time: Duration) {
   require time >= @checked
 
   if @is_here and @last_heard is some(heard) and not @is_recent(@crystal.shows(heard), time) {

@@ -76,6 +76,11 @@ pub fn times_in_range(a: Route, b: Route, range: F64, end: Duration) -> List<Spa
 // the rounding of any position on Earth, so rounding can't decide which side of the edge it's on.
 const edge_width = 1e-6
 
+// Whether two parties are at most `range` meters apart at that instant.
+pub fn are_in_range(a: Route, b: Route, range: F64, time: Duration) -> Bool {
+  position(a, time).minus(position(b, time)).length() <= range + edge_width
+}
+
 // During a leg neither party turns, so the gap between them moves along a straight line. It's in
 // range for an equal time on either side of its closest approach.
 fn part_in_range(leg: Span, start_gap: Point, end_gap: Point, range: F64) -> Span? {

@@ -10,6 +10,7 @@ import ./movement { Span }
 import ./radio { Packet, Radio }
 import ./scenario { Scenario, Setup }
 import ./schedule { Schedule }
+import ./watch { RollCall, Truth, Watch }
 
 // Unless the scenario says when, radios are switched on at random during this time.
 const switch_on_period = 1m
@@ -39,6 +40,7 @@ pub data Results {
   radios: List<RadioResult>,
   encounters: List<Encounter>,
   appointments: Map<(Purpose, Fate), Int>,
+  roll_call: RollCall? = none,  // if a radio was watched
 }
 
 // A radio and its hardware. Its count of restarts is the index of its current life.
@@ -51,6 +53,10 @@ data Station {
 }
 
 fn Station.life(self) -> Span { @lives[@radio.boot] }
+
+fn Station.is_on_at(self, time: Duration) -> Bool {
+  @lives.get(@lives.partition_point(life => life.to <= time)) is some(life) and life.has(time)
+}
 
 fn Station.crystal(self) -> Crystal { Crystal { switched_on: @life().from, drift: @setup.drift } }
 
@@ -73,16 +79,19 @@ type Network {
   events: Heap<Event> = Heap(),
   awake: List<RadioId> = [],
   appointments: Map<(Purpose, Fate), Int> = Map(),
+  watch: Watch? = none,
 }
 
 // It can't read a real clock or draw a real random number, so the same plan gives the same results.
-pub fn run(plan: Scenario, introductions: Bool = true) -> Results uses nothing {
+pub fn run(plan: Scenario, introductions: Bool = true, watched: RadioId? = none) -> Results
+    uses nothing {
   var network = Network(plan, introductions)
+  if watched is some(id) { network.watch = Watch(plan, id, network.stations[id].lives) }
   while network.events.pop(comes_first) is some(event) {
     if event.begins { network.begin_slot(event) } else { network.end_slot(event) }
   }
 
-  network.results()
+  Results { ..network.results(), roll_call: network.finish_watch() }
 }
 
 fn Network.new(plan: Scenario, carries_introductions: Bool) -> Network {
@@ -185,6 +194,9 @@ fn Network.deliver(edit self, packet: Packet, receiver: RadioId, time: Duration)
   edit station = @stations[receiver]
   kept = station.radio.receive(packet, station.crystal().shows(time))
   if kept is some(purpose) { @appointments.increment((purpose, Fate.kept)) }
+  if edit @watch is some(watch) and watch.id == receiver {
+    watch.hear(packet.sender, time, station.radio.directory)
+  }
 }
 
 // Says why two radios are awake together. If each woke for the other, the listener woke first.
@@ -207,6 +219,27 @@ fn Network.explain(self, id: RadioId, miss: Miss, time: Duration) -> Fate {
   if @stations[miss.peer].lives[miss.appointment.boot].to < time { return :restarted }
   stayed_in_range = link.encounter_at(opened) is some(encounter) and time <= encounter.during.to
   if stayed_in_range { :drifted } else { :out_of_range }
+}
+
+fn Network.finish_watch(edit self) -> RollCall? {
+  watch = try @watch.take()
+  watched = watch.id
+  watch.finish((id, time) => @truth(watched, id, time))
+}
+
+// Says what was really so of a radio at `time`, when the watch was on.
+fn Network.truth(self, watched: RadioId, id: RadioId, time: Duration) -> Truth {
+  // The run's end switches nobody off.
+  if not @stations[id].is_on_at(min(time, @plan.length - 1us)) { return :off }
+  if @links.between(watched, id).encounter_at(time) is not none { return :in_range }
+
+  // An encounter leaves out its last instant, and isn't made by touching the edge of range.
+  (ours, theirs) = (@plan.route_of(watched), @plan.route_of(id))
+  if movement.are_in_range(ours, theirs, F64(@plan.range), time) {
+    :in_range
+  } else {
+    :out_of_range
+  }
 }
 
 fn Network.results(self) -> Results {

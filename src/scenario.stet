@@ -42,6 +42,8 @@ pub fn Scenario.loss_at(self, time: Duration) -> Loss {
   @storms.last_where(storm => storm.during.has(time))?.loss else @loss
 }
 
+pub fn Scenario.route_of(self, radio: Size) -> read Route { @parties[@radios[radio].party].route }
+
 // Returns the spans before `end` in which the radio runs without a restart.
 pub fn Setup.lives(self, switched_on: Duration, end: Duration) -> List<Span> {
   var lives = List<Span>(), from = switched_on
