@@ -2,6 +2,7 @@
 import cli
 import io
 import system
+import ./directory { RadioId }
 import ./network
 import ./report { Report }
 import ./scenario_file
@@ -13,9 +14,10 @@ data Options {
   seed: Int?,              // use this seed in place of the scenario's
   no_introductions: Bool,  // don't pass on other radios' schedules, for comparison
   details: Bool,           // also list every encounter, and whom each radio knows at the end
-}
+  watch: Text?,            // report this radio's roll call and alarms instead
+} where not (details and watch is not none), "--details can't be used with --watch"
 
-Options is cli.Cli { file as "SCENARIO" }
+Options is cli.Cli { file as "SCENARIO", watch as "--watch RADIO" }
 
 fn stop(exit_code: u8, message: Str) -> u8 {
   io.report(exit_code, "radios: {system.unquoted_line(message)}")
@@ -36,9 +38,22 @@ fn main() -> u8 {
   }
 
   if options.seed is some(seed) { plan.seed = seed }
-  results = network.run(plan, introductions: not options.no_introductions)
+  var watched: RadioId? = none
+  if options.watch is some(name) {
+    watched = plan.radios.find_where(radio => radio.name == name)
+    if watched is none {
+      return stop(2, "--watch: the scenario has no radio named {name}")
+    }
+  }
+
+  results = network.run(plan, introductions: not options.no_introductions, watched: watched)
   tables = Report { plan, results }
-  var output = tables.summary()
+  var output = if results.roll_call is some(kept) {
+    tables.roll_call(kept)
+  } else {
+    tables.summary()
+  }
+
   if options.details { output += "\n" + tables.details() }
   io.with_stdout(print => print(output)) catch e { return stop(3, "output was lost: {e}") }
 

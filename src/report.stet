@@ -1,11 +1,13 @@
 // Turns the results of a run into tables.
 import unicode { Align }
 import ./bound
+import ./contact { Event }
 import ./diary { Purpose }
 import ./directory { Directory, RadioId }
 import ./encounters { Encounter, Means }
 import ./network { Fate, Results, Usage }
 import ./scenario { Scenario }
+import ./watch { RollCall }
 
 // What a small 2.4 GHz radio draws. Sending takes about as much as listening.
 const awake_milliwatts = 60.0
@@ -18,6 +20,10 @@ pub fn Report.summary(self) -> Text uses nothing {
 }
 
 pub fn Report.details(self) -> Text uses nothing { [@encounters(), @neighbors()].join("\n") }
+
+pub fn Report.roll_call(self, kept: RollCall) -> Text uses nothing {
+  [@log(kept), @roll(kept), alarms(kept)].join("\n")
+}
 
 // Lays out a table whose first `labels` columns hold words, and whose others hold numbers.
 fn section(title: Str, heading: List<Text>, rows: List<List<Text>>, labels: Int = 1) -> Text {
@@ -166,6 +172,48 @@ fn Report.neighbors(self) -> Text {
 
 fn Report.names(self, ids: [RadioId]) -> Text {
   if ids.is_empty() { "-" } else { ids.sorted().map(id => @plan.radios[id].name).join(" ") }
+}
+
+fn Report.log(self, kept: RollCall) -> Text {
+  rows = kept.log.map(entry => {
+    row: List<Text> = [
+      time_of_run(entry.time),
+      @plan.radios[entry.radio].name,
+      entry.event.name,
+      entry.truth?.title else "-",
+    ]
+    row
+  })
+
+  section("LOG", ["time", "radio", "event", "in fact"], rows, labels: 4)
+}
+
+fn Report.roll(self, kept: RollCall) -> Text {
+  rows = kept.roll.map(entry => {
+    setup = @plan.radios[entry.radio]
+    row: List<Text> = [
+      time_of_run(entry.time),
+      setup.name,
+      @plan.parties[setup.party].name,
+      entry.answer.status.name,
+      entry.answer.last_heard.map(time => time_of_run(time)) else "-",
+      if entry.answer.is_overdue { "yes" } else { "-" },
+    ]
+    row
+  })
+
+  section("ROLL", ["time", "radio", "party", "status", "last heard", "overdue"], rows, labels: 6)
+}
+
+fn alarms(kept: RollCall) -> Text {
+  rows = [Event.lost, :overdue].map(alarm => {
+    raised = kept.log.filter(entry => entry.event == alarm)
+    mistaken = raised.count(entry => entry.truth == :in_range)
+    row: List<Text> = [alarm.name, "{raised.size}", "{mistaken}"]
+    row
+  })
+
+  section("ALARMS", ["alarm", "raised", "false"], rows)
 }
 
 fn time_of_run(time: Duration) -> Text {
