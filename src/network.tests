@@ -2,6 +2,7 @@ import ./bound
 import ./diary { Appointment }
 import ./scenario_file
 import ./sighting { Sighting, Window }
+import ./watch_model
 
 fn run_text(text: Str, introductions: Bool = true) -> Results {
   run(scenario_file.parse(text), introductions)
@@ -568,4 +569,85 @@ test "a radio that restarts again and again stays within its budget" {
   for id in 1..4 { text += "radio mast{id} budget 100% on {id * 7}ms\n" }
   for count in 1..100 { text += "restart ana at {life * count}\n" }
   expect run_watched(scenario_file.parse(text)).radios[0].usage.prime_slots >= 100
+}
+
+// Generated outings last two seconds, and everything in them is a multiple of 20 ms, so that events
+// often fall at the same instant. The drifts keep every slot on one of the model's ticks.
+type Beat = Int where 0 <= it < 100
+type Choice = Int where 0 <= it < 3
+
+data Carrier { budget: Choice, drift: Choice, on: Choice, restarts: [(Beat, Choice)?; 2] }
+
+data Outing {
+  carriers: [Carrier; 4],  // the first and the last are in one party
+  places: [[Choice; 3]; 3],
+  silence: Int where 1 <= it <= 40,
+  loss: Choice,
+  rolls: [Beat; 6],
+  dues: [(Choice, Beat); 4],
+  seed: u16,
+}
+
+fn Outing.plan(self) -> Scenario {
+  var text = "run 2s\nrange 100\nseed {@seed}\nloss {30 * @loss}%\nsilence {10ms * @silence}\n"
+  for party, places in @places {
+    text += "party p{party}\n"
+    for stop, place in places { text += "at {stop}s {80 * ((party + place) % 3)} 0\n" }
+    for id, carrier in @carriers {
+      if id % 3 != party { continue }
+      (budget, drift) = ([100, 50, 22][carrier.budget], [0, 250_000, -500_000][carrier.drift])
+      text += "radio r{id} budget {budget}% drift {drift} on {20ms * carrier.on}\n"
+      for restart in carrier.restarts {
+        (at, downtime) = restart else continue
+        text += "restart r{id} at {20ms * at} for {200ms * downtime}\n"
+      }
+    }
+  }
+
+  for at in @rolls { text += "roll at {20ms * at}\n" }
+  for (party, at) in @dues { text += "due p{party} at {20ms * at}\n" }
+  scenario_file.parse(text)
+}
+
+// Runs a scenario with no watch, and notes what one radio knows as it goes.
+fn history_of(plan: Scenario, id: RadioId, introductions: Bool) -> watch_model.History {
+  var network = Network(plan, introductions), known = Map<Duration, Directory>()
+  while network.events.pop(comes_first) is some(event) {
+    if event.begins { network.begin_slot(event) } else { network.end_slot(event) }
+    if event.begins and network.awake.has(id) {
+      expect event.time % watch_model.tick == 0s
+      known[event.time] = network.stations[id].radio.directory
+    }
+  }
+
+  watch_model.History { watch: id, lives: network.stations.map(station => station.lives), known }
+}
+
+test "the roll call matches a plain model" (outing: Outing, id: Choice, is_unaided: Bool) {
+  plan = outing.plan()
+  kept = run(plan, introductions: not is_unaided, watched: id).roll_call
+  expect kept == watch_model.roll_call(plan, history_of(plan, id, introductions: not is_unaided))
+}
+
+test "the log and the roll agree on who's here and who's overdue" (outing: Outing, id: Choice) {
+  kept = run(outing.plan(), watched: id).roll_call else panic("there's a watch")
+  for row in kept.roll {
+    so_far = kept.log.filter(entry => entry.time <= row.time)
+    latest = so_far.last_where(entry => entry.radio == row.radio or entry.event == :off)
+    expect (row.answer.status == :here) == (latest?.event is some(:here | :back))
+    expect row.answer.is_overdue
+      == (so_far.last_where(entry => entry.radio == row.radio)?.event == :overdue)
+  }
+}
+
+test "watching changes nothing that any radio does" (outing: Outing, id: Choice) {
+  plan = outing.plan()
+  unwatched = run(Scenario { ..plan, silence: 10m, rolls: [], dues: [] })
+  watched = run(plan, watched: id)
+  expect watched.encounters == unwatched.encounters
+    and watched.appointments == unwatched.appointments
+  for radio, result in watched.radios {
+    expect result.usage == unwatched.radios[radio].usage
+    expect result.directory?.entries == unwatched.radios[radio].directory?.entries
+  }
 }
