@@ -3,7 +3,7 @@
 //
 // Whatever drives it goes in order of time. At one instant, the watch goes off or on first, and
 // then come hearings, due times and the roll.
-import ./crystal { Crystal }
+import ./crystal { Crystal, longest_run }
 import ./scenario { Drift }
 
 pub type Status = here | nearby | gone | unknown
@@ -24,9 +24,40 @@ pub type Contact {
   is_overdue: Bool = false,
   pub readonly log: List<Entry> = [],
 } where silence > 0s
+  // Replaying the log gives who's here and who's overdue.
+  claim @is_here == leaves_here(@log) and @is_overdue == leaves_overdue(@log)
+  claim not (@is_here and @is_overdue)
+
+  // A radio is here from when the watch hears it until its silence runs out.
+  claim @is_here == @was_heard_within_silence(@checked)
+  claim if @last_heard is some(heard) { @crystal.switched_on <= heard and heard - 1us <= @checked }
+
+  // Only hearing a radio can make it here, or end its being overdue. News does neither.
+  claim every method except [hear, switch_off] { @last_heard == old @last_heard }
+  claim every method except [hear, judge] { @is_overdue == old @is_overdue }
+  claim every method {
+    @silence == old @silence and @crystal.drift == old @crystal.drift
+  }
+
+spec fn leaves_here(log: [Entry]) -> Bool { log.last()?.event is some(:here | :back) }
+
+spec fn leaves_overdue(log: [Entry]) -> Bool {
+  last = log.last() else return false
+  match last.event {
+    :overdue => true
+    :back => false
+    :here | :lost | :on | :off => leaves_overdue(log[..log.size - 1])
+  }
+}
+
+spec fn Contact.was_heard_within_silence(self, time: Duration) -> Bool {
+  @last_heard is some(heard) and @crystal.shows(time) - @crystal.shows(heard) < @silence
+}
 
 pub fn Contact.new(silence: Duration, drift: Drift) -> Contact {
   require silence > 0s
+  claim result.silence == silence and result.crystal.drift == drift
+  claim result.last_heard is none and result.log.is_empty()
 
   Contact { silence, crystal: Crystal { switched_on: 0s, drift } }
 }
@@ -39,9 +70,22 @@ fn Contact.is_recent(self, reading: Duration, time: Duration) -> Bool {
 // Logs the radio as lost if its silence has run out by `time`.
 fn Contact.check_silence(edit self, time: Duration) {
   require time >= @checked
+  claim @checked == time and @last_heard == old @last_heard and @is_overdue == old @is_overdue
 
+  // A radio that's lost is logged at the very microsecond that its silence ran out.
+  spec is_in_run = 0s <= (old @crystal).switched_on <= time <= longest_run
+  claim if is_in_run and old @is_here and not @is_here {
+    @log.last() is some(entry)
+      and entry.event == :lost
+      and @was_heard_within_silence(entry.time - 1us)
+      and not @was_heard_within_silence(entry.time)
+  }
+
+  proof crystal.never_runs_back(@crystal, @checked, time)
   if @is_here and @last_heard is some(heard) and not @is_recent(@crystal.shows(heard), time) {
-    @log.push(Entry { time: @crystal.reaches(@crystal.shows(heard) + @silence), event: :lost })
+    deadline = @crystal.shows(heard) + @silence
+    proof if is_in_run { crystal.reaches_first(@crystal, deadline, time) }
+    @log.push(Entry { time: @crystal.reaches(deadline), event: :lost })
     @is_here = false
   }
 
@@ -50,8 +94,10 @@ fn Contact.check_silence(edit self, time: Duration) {
 
 // The watch itself hears the radio. That's in time to stop a silence that would run out just then.
 pub fn Contact.hear(edit self, time: Duration) {
-  require time > @checked
+  require time > @checked, time >= @crystal.switched_on
+  claim @last_heard == time and not @is_overdue
 
+  proof crystal.never_runs_back(@crystal, time - 1us, time)
   @check_silence(time - 1us)
   if not @is_here {
     @log.push(Entry { time, event: if @is_overdue { :back } else { :here } })
@@ -68,6 +114,7 @@ pub fn Contact.learn(edit self, reading: Duration) { @news = reading }
 // The radio should be back by `time`.
 pub fn Contact.judge(edit self, time: Duration) {
   require time >= @checked
+  claim @is_overdue == (old @is_overdue or not @was_heard_within_silence(time))
 
   @check_silence(time)
   if @is_here or @is_overdue { return }
@@ -79,6 +126,7 @@ pub fn Contact.judge(edit self, time: Duration) {
 // but that the radio is overdue.
 pub fn Contact.switch_off(edit self, time: Duration) {
   require time > @checked
+  claim @last_heard is none and @news is none
 
   @check_silence(time - 1us)
   @log.push(Entry { time, event: :off })
@@ -90,6 +138,7 @@ pub fn Contact.switch_off(edit self, time: Duration) {
 // The watch comes on, and its clock starts again.
 pub fn Contact.switch_on(edit self, time: Duration) {
   require @last_heard is none
+  claim @crystal.switched_on == time
 
   @crystal.switched_on = time
 }
@@ -97,6 +146,12 @@ pub fn Contact.switch_on(edit self, time: Duration) {
 // The radio's line in a roll that's taken at `time`.
 pub fn Contact.answer(edit self, time: Duration) -> Answer {
   require time >= @checked
+  claim (result.status == :here) == @was_heard_within_silence(time)
+  claim result.last_heard == @last_heard
+
+  // The roll agrees with the log.
+  claim (result.status == :here) == leaves_here(@log)
+  claim result.is_overdue == leaves_overdue(@log)
 
   @check_silence(time)
   status: Status = match @news {

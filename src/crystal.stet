@@ -9,11 +9,26 @@ pub fn Crystal.shows(self, time: Duration) -> Duration {
   shown * 1us
 }
 
+pub proof fn never_runs_back(crystal: Crystal, earlier: Duration, later: Duration) {
+  require earlier <= later
+  claim crystal.shows(earlier) <= crystal.shows(later)
+}
+
 // Returns the first true time at which the clock shows `reading` or more.
 pub fn Crystal.reaches(self, reading: Duration) -> Duration {
   elapsed = reading.micros().mul_div(1_000_000, 1_000_000 + @drift, :ceiling)
     else panic("a radio never plans more than minutes ahead")
   @switched_on + elapsed * 1us
+}
+
+// No run is this long, and sums of such times are exact.
+pub const longest_run = 24h * 365 * 1_000
+
+// `reaches` is exact for any reading that the clock has shown by some time in a run.
+pub proof fn reaches_first(crystal: Crystal, reading: Duration, time: Duration) {
+  require 0s <= crystal.switched_on <= time <= longest_run, 0s <= reading <= crystal.shows(time)
+  claim crystal.shows(crystal.reaches(reading) - 1us) < reading
+  claim reading <= crystal.shows(crystal.reaches(reading))
 }
 
 expect Crystal { switched_on: 5s, drift: 50 }.shows(1005s) == 1000.05s
