@@ -97,7 +97,6 @@ pub fn Contact.hear(edit self, time: Duration) {
   require time > @checked, time >= @crystal.switched_on
   claim @last_heard == time and not @is_overdue
 
-  proof crystal.never_runs_back(@crystal, time - 1us, time)
   @check_silence(time - 1us)
   if not @is_here {
     @log.push(Entry { time, event: if @is_overdue { :back } else { :here } })
