@@ -7,6 +7,12 @@ expect_line() {
   grep -Eq -- "$1" out || { echo "expected a line like '$1' in:"; cat out; exit 1; }
 }
 
+# Checks that exactly that many lines of `out` match.
+expect_count() {
+  found=$(grep -Ec -- "$2" out || true)
+  [ "$found" = "$1" ] || { echo "expected $1 lines like '$2', but found $found"; exit 1; }
+}
+
 # Checks that the ENERGY table in `out` has that many radios, and that none is over its budget.
 expect_budgets_kept() {
   awk -v expected="$1" '
@@ -29,6 +35,18 @@ expect_budgets_kept() {
 "$PROGRAM" crowd > out
 expect_line '^all +1225 +1225 +0 +0 +0 '
 expect_budgets_kept 50
+
+# One of them keeps the watch, with a roll every minute. Each party is due a minute after it sets out,
+# so all but the first are overdue, and all come back.
+{
+  cat crowd
+  for party in 0 1 2 3 4 5 6 7 8 9; do echo "due p$party at ${party}h1m"; done
+  for minute in $(seq 1439); do echo "roll at ${minute}m"; done
+} | "$PROGRAM" --watch r01 > out
+expect_line '^overdue +45 +0$'
+expect_count 45 ' back +in range$'
+expect_count $((1440 * 49)) '^[0-9:]+ +r[0-9]+ +p[0-9] '
+expect_count 49 '^24:00:00 .* here .* -$'
 
 # Sixty radios on small budgets share a camp for a day, with the worst drift that's allowed for, and
 # each restarts once. They ask for more than they can pay for, of both kinds of appointment.
@@ -57,7 +75,7 @@ expect_line '^within camp +19900 +19900 +0 +0 +0 '
 expect_budgets_kept 200
 
 # The longest run, the widest budgets and drifts, and the farthest places.
-"$PROGRAM" > out <<'END'
+cat > extremes <<'END'
 run 100y
 range 300
 party camp
@@ -70,7 +88,16 @@ party far
   at 0s 9223372036854775807 0
   at 100y 0 0
 END
+"$PROGRAM" extremes > out
 expect_budgets_kept 4
+
+# The longest silence doesn't pass on any of their clocks, so nobody is lost or judged.
+printf 'silence 100y\ndue far at 0s\n' >> extremes
+for radio in thrifty eager steady late; do
+  "$PROGRAM" extremes --watch "$radio" > out
+  expect_count 2 '^(lost|overdue) +0 +0$'
+  expect_count 3 '^876000:00:00 '
+done
 
 code=0
 echo "walk" | "$PROGRAM" > out 2>&1 || code=$?
