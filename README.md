@@ -8,6 +8,7 @@ meetings and energy spent.
     out/main scenarios/base-camp.txt
     out/main scenarios/base-camp.txt --no-introductions  # to see what introductions are worth
     out/main scenarios/base-camp.txt --details --seed 2
+    out/main scenarios/base-camp.txt --watch cook        # a roll call, with overdue alarms
 
 In that scenario, introductions cut the median delay from 119 s to 20 s, and a passing runner finds
 all eight radios in reach instead of four. With no file, the scenario is read from standard input.
@@ -48,7 +49,12 @@ src/radio.stet has these rules, and src/network.stet is the simulated network.
 
     restart ana at 90m for 2m   # without `for`, it's back at once
 
-A radio with no `on` is switched on at a random time in the first minute.
+    silence 5m                  # for --watch: above 0s, and 10m if left out
+    roll at 45m                 # take the roll then, as well as at the run's end
+    due ridge at 1h             # below that party's line, as often as you like
+
+A radio with no `on` is switched on at a random time in the first minute. Roll and due times come
+in any order, and have to be before the run's end.
 
 ## Reading the report
 An *encounter* is an unbroken time in which two radios are both on and in range, so a restart or a
@@ -61,6 +67,59 @@ return begins a new one. Its *delay* lasts until each has heard the other.
 | APPOINTMENTS | How many were kept, and why the rest were missed. Each retry counts as one. |
 | ENERGY | Time awake, as a share of the time switched on, and joules at 60 mW awake and 0.03 mW asleep. |
 | ENCOUNTERS, NEIGHBORS | With `--details`: each encounter beside its bound, and whom each radio has heard, or only been introduced to, since it last started. |
+
+## Keeping a roll call
+`--watch RADIO` makes that radio the *watch*, and prints its LOG, ROLL and ALARMS in place of the
+usual report. It goes with every option but `--details`. These are some of the rows for
+`scenarios/base-camp.txt --watch cook`, where a snowstorm starts at 3:00:00:
+
+    LOG
+    time     radio   event    in fact
+    0:39:16  eli     lost     out of range
+    3:00:00  eli     overdue  out of range
+    3:04:46  cat     lost     in range
+    3:07:29  cat     here     in range
+    3:09:30  eli     back     in range
+
+    ROLL
+    time     radio   party    status  last heard  overdue
+    3:05:00  ben     ridge    here    3:01:15     -
+    3:05:00  cat     ridge    nearby  2:59:46     -
+    3:05:00  eli     glacier  gone    0:34:16     yes
+
+    ALARMS
+    alarm    raised  false
+    lost         10      7
+    overdue       2      0
+
+With that scenario's silence of 5 minutes, the storm raises seven false alarms. With 10 it raises
+none, but a radio that really leaves is lost five minutes later.
+
+The watch times silences by its own clock, while the times that are written or printed are the
+run's. It holds every other radio to be the first of these that fits:
+
+| Status | What it means |
+|-|-|
+| `here` | The watch itself heard it less than a silence ago. |
+| `nearby` | The watch has news that some radio heard it less than a silence ago, counted from that hearing. |
+| `gone` | The watch knows of it, directly or by introduction. |
+| `unknown` | None of those. Going off wipes what the watch knew, so everyone is unknown while it's off. |
+
+At a due time, each radio of that party that isn't here becomes *overdue*, except the watch. If the
+watch is off, or hasn't been on for a whole silence since it last started, judging is put off until
+it has, if that's before the run's end. A radio stays overdue until the watch itself hears it, even
+across the watch's restarts.
+
+| Table | What it shows |
+|-|-|
+| LOG | When a radio becomes `here` (or is `back` from being overdue), is `lost` because its silence ran out, or becomes `overdue`, and when the watch goes `on` or `off`. Going off loses nobody. `in fact` is the truth about that radio then: `off`, `in range` or `out of range`. |
+| ROLL | Every other radio at each roll. `last heard` is when the watch itself last heard it since starting. |
+| ALARMS | The `lost` and `overdue` events. Those for a radio that was in range are false. |
+
+Rows go by exact time, and then by the scenario's order of radios. At one instant the watch goes off
+or on first, and then come hearings, silences running out, due times and the roll. The report is laid
+out in memory, at about 500 bytes a row, so a silence far shorter than the time between hearings
+can take gigabytes.
 
 ## What's proved, and what's only tested
 The proofs are about the rules that one radio follows. The simulated network that drives the radios
@@ -105,6 +164,20 @@ is only tested.
 - Only tested: whom a radio introduces, and that what it knows never gets older in a whole run. What a
   radio says of itself is always believed, so this relies on packets arriving at once.
 
+**The roll call**
+
+These proofs are about the watch's record of one other radio, given the hearings, news, due times and
+restarts that are passed to it.
+- Proved: the roll calls a radio here exactly when the watch's last hearing of it was less than a
+  silence ago, by the watch's clock. Going off forgets that hearing. A radio that's lost is logged at
+  the very microsecond that its silence ran out. Judging makes it overdue exactly when it isn't here,
+  and only a hearing ends that. News from others changes neither who's here nor who's overdue. Each
+  answer in the roll agrees on both with the log up to then.
+- Only tested: passing those things to the record, in order, what the watch's clock shows, when
+  judging is put off, `nearby`, `gone` and `unknown`, `in fact`, merging the radios' logs, counting
+  alarms, and that watching changes nothing that any radio does. Generated runs are compared with a
+  plain model, src/watch_model.tests.
+
 **Repeating a run**
 - Checked by the compiler: parsing a scenario, running it and laying out the report use no real clock,
   random source or file. That two runs give the same report is tested too.
@@ -116,4 +189,5 @@ where a failed check stops the program.
 Also only tested: that introductions speed up discovery, and the retries, packet losses, causes given
 for discoveries and for missed appointments, movement, scenario reader and report.
 
-Packets arrive at once and never collide, they have no size limit, and radios don't lie.
+Packets arrive at once and never collide, they have no size limit, and radios don't lie. Nor do
+they guard against a neighbor's faulty clock, which also misjudges the age of the news behind `nearby`.

@@ -34,3 +34,9 @@ party runner
 
 restart medic at 2h30m for 2m  # a change of battery
 restart ben at 2h45m
+
+# These matter only with --watch.
+silence 5m
+due ridge at 1h45m
+due glacier at 3h
+roll at 3h5m

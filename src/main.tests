@@ -477,3 +477,14 @@ test "without --watch, the roll call's lines change no report" with scenarios {
       == CommandResult { stdout: small_summary + small_details }
   })
 }
+
+test "base camp's false alarms are as README.md says" with scenarios {
+  with_tool(() => {
+    report = run_command("base --watch cook").stdout
+    expect report.ends_with("lost         10      7\noverdue       2      0\n")
+
+    patient = base_camp.utf8_lossy().replace("silence 5m", "silence 10m")
+    expect run_command("--watch cook", input: patient).stdout
+      .ends_with("lost          3      0\noverdue       2      0\n")
+  })
+}
