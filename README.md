@@ -169,10 +169,10 @@ is only tested.
 These proofs are about the watch's record of one other radio, given the hearings, news, due times and
 restarts that are passed to it.
 - Proved: the roll calls a radio here exactly when the watch's last hearing of it was less than a
-  silence ago, by the watch's clock. Going off forgets that hearing. A radio that's lost is logged at
-  the very microsecond that its silence ran out. Judging makes it overdue exactly when it isn't here,
-  and only a hearing ends that. News from others changes neither who's here nor who's overdue. Each
-  answer in the roll agrees on both with the log up to then.
+  silence ago, by the watch's clock. Going off forgets that hearing. A radio is logged as lost
+  exactly when its silence has run out, and at that very microsecond. Judging leaves it overdue exactly
+  when it isn't here, and only a hearing ends that. News from others changes neither who's here nor
+  who's overdue. Each answer in the roll agrees on both with the log so far.
 - Only tested: passing those things to the record, in order, what the watch's clock shows, when
   judging is put off, `nearby`, `gone` and `unknown`, `in fact`, merging the radios' logs, counting
   alarms, and that watching changes nothing that any radio does. Generated runs are compared with a

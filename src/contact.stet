@@ -54,6 +54,12 @@ spec fn Contact.was_heard_within_silence(self, time: Duration) -> Bool {
   @last_heard is some(heard) and @crystal.shows(time) - @crystal.shows(heard) < @silence
 }
 
+// Whether the first new entry in the log is `lost` exactly when a silence ran out by `time`.
+spec fn Contact.logs_any_loss(self, before: Contact, time: Duration) -> Bool {
+  (@log.get(before.log.size)?.event is some(:lost))
+    == (before.is_here and not before.was_heard_within_silence(time))
+}
+
 pub fn Contact.new(silence: Duration, drift: Drift) -> Contact {
   require silence > 0s
   claim result.silence == silence and result.crystal.drift == drift
@@ -96,6 +102,7 @@ fn Contact.check_silence(edit self, time: Duration) {
 pub fn Contact.hear(edit self, time: Duration) {
   require time > @checked, time >= @crystal.switched_on
   claim @last_heard == time and not @is_overdue
+  claim @logs_any_loss(old self, time - 1us)
 
   @check_silence(time - 1us)
   if not @is_here {
@@ -114,6 +121,7 @@ pub fn Contact.learn(edit self, reading: Duration) { @news = reading }
 pub fn Contact.judge(edit self, time: Duration) {
   require time >= @checked
   claim @is_overdue == (old @is_overdue or not @was_heard_within_silence(time))
+  claim @logs_any_loss(old self, time)
 
   @check_silence(time)
   if @is_here or @is_overdue { return }
@@ -126,6 +134,7 @@ pub fn Contact.judge(edit self, time: Duration) {
 pub fn Contact.switch_off(edit self, time: Duration) {
   require time > @checked
   claim @last_heard is none and @news is none
+  claim @logs_any_loss(old self, time - 1us)
 
   @check_silence(time - 1us)
   @log.push(Entry { time, event: :off })
@@ -147,6 +156,7 @@ pub fn Contact.answer(edit self, time: Duration) -> Answer {
   require time >= @checked
   claim (result.status == :here) == @was_heard_within_silence(time)
   claim result.last_heard == @last_heard
+  claim @logs_any_loss(old self, time)
 
   // The roll agrees with the log.
   claim (result.status == :here) == leaves_here(@log)
