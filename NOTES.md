@@ -1,15 +1,16 @@
 # Notes
 
 ## Open questions about the spec
-- **How does LOG list different radios' events at the very same instant?** The ticket gives both an
-  order of radios and an order of events. The order of events is taken to decide what happens, and
-  the order of radios how it's listed. So one radio's `lost` can be above another's `here`.
+- **May listening take a radio over its budget?** The ticket has it awake in every slot of a `listen`
+  line, and doesn't mention the budget. Rule 2 is taken to outrank that, so the radio sleeps through
+  just the slots that its budget can't pay for. A 1% radio saves up about 7 s of listening an hour.
+  While a longer one lasts it has nothing left for appointments, which are missed as over budget.
 
 ## Rules that must always hold
 1. Without loss or drift, two radios that stay in range meet within the bound calculated from their
    primes.
-2. A radio is never awake for more than its budget, however many appointments it has and however
-   often it restarts.
+2. A radio is never awake for more than its budget, however many appointments it has, however long
+   it's told to listen and however often it restarts.
 3. A radio known only through an introduction is never listed as directly heard.
 4. An appointment isn't missed because of drift, as long as both clocks, and those of any radios that
    passed on the news, are within tolerance.
@@ -20,10 +21,21 @@
 8. The log and the roll always agree on who's here and who's overdue.
 9. Watching changes nothing that any radio does, and the `silence`, `roll` and `due` lines change no
    report but the watch's.
+10. Without a `listen` line, listening changes nothing in any report.
+11. Each slot that a radio is awake for shows in ENERGY exactly once, however many reasons it had to
+    wake.
 
 ## Other rules that a user would notice
-- The budget covers primes and appointments together, from power-on up to any moment. So a radio can
-  save up while it's alone, and spend that in a burst at camp.
+- The budget covers primes, appointments and listening together, from power-on up to any moment. So
+  a radio can save up while it's alone, and spend that in a burst at camp.
+- Listening may spend all of the budget but what the coming prime slots need. When that runs out, the
+  radio listens in each further slot that it earns, until the length is up. A radio whose clock drifts
+  keeps back a 5,000th of any budget below 100%, since its slots are rounded to the microsecond.
+- Listening first spends what the primes leave of their four fifths, and only then the savings for
+  appointments. A slot that an appointment can pay for is charged to it, listening or not.
+- An appointment goes ahead in any slot that the radio listens in, whatever its savings.
+- A `listen` line that finds the radio off stays without effect when the radio comes on. It still
+  gives FOUND BY its `listening` row.
 - A check-in isn't agreed over the air. Each radio plans to wake for one of the other's prime slots,
   and whichever visit comes first serves for both.
 - A "missed meeting" is reported in both senses: two radios that parted without finding each other,
@@ -48,6 +60,7 @@
 - Where times of loss overlap, the one that's listed last applies. Overlapping restarts merge, and a
   `restart` has to come below its radio's line.
 - Times go up to 100 years, which keeps the arithmetic exact.
+- LOG lists different radios' events at one instant in the order of radios, whatever their kinds.
 - A radio that's heard at the very instant that its silence would run out stays here, with no event.
 - A silence that runs out exactly at the run's end is logged, since the last roll shows it. A restart
   at that instant is outside the run.
