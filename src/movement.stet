@@ -7,6 +7,17 @@ pub fn Span.has(self, time: Duration) -> Bool { @from <= time < @to }
 
 pub fn Span.length(self) -> Duration { @to - @from }
 
+// Returns the first span that ends after `time`. The spans are in order, and don't overlap.
+pub fn span_from(spans: [Span], time: Duration) -> Span? {
+  spans.get(spans.partition_point(span => span.to <= time))
+}
+
+// The same, but only if that span has begun by `time`.
+pub fn span_at(spans: [Span], time: Duration) -> Span? {
+  span = try span_from(spans, time)
+  if span.has(time) { span } else { none }
+}
+
 // Returns the times that are in both lists. Each list's spans are in order, and don't overlap.
 pub fn common(a: [Span], b: [Span]) -> List<Span> {
   var both = List<Span>(), i = 0, j = 0

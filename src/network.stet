@@ -54,9 +54,7 @@ data Station {
 
 fn Station.life(self) -> Span { @lives[@radio.boot] }
 
-fn Station.is_on_at(self, time: Duration) -> Bool {
-  @lives.get(@lives.partition_point(life => life.to <= time)) is some(life) and life.has(time)
-}
+fn Station.is_on_at(self, time: Duration) -> Bool { movement.span_at(@lives, time) is not none }
 
 fn Station.crystal(self) -> Crystal { Crystal { switched_on: @life().from, drift: @setup.drift } }
 

@@ -10,7 +10,7 @@ const longest_time = 24h * 365 * 100
 const default_silence = 10m
 
 pub table Problem  | message: Str {
-  unknown_line     | "expected run, range, seed, loss, party, at, radio, restart, silence, roll or due"
+  unknown_line     | "expected run, range, seed, loss, party, at, radio, restart, listen, silence, roll or due"
   bad_run          | "expected `run TIME`, with a time above 0s"
   bad_range        | "expected `range METERS`, with a whole number from 0"
   bad_seed         | "expected `seed NUMBER`, with a whole number"
@@ -19,6 +19,7 @@ pub table Problem  | message: Str {
   bad_waypoint     | "expected `at TIME X Y`, with whole meters"
   bad_radio        | "expected `radio NAME budget PERCENT [drift PPM] [on TIME]`"
   bad_restart      | "expected `restart NAME at TIME [for TIME]`"
+  bad_listen       | "expected `listen NAME at TIME for TIME`, with a length above 0s"
   bad_silence      | "expected `silence TIME`, with a time above 0s"
   bad_roll         | "expected `roll at TIME`"
   bad_due          | "expected `due PARTY at TIME`"
@@ -108,6 +109,7 @@ fn Draft.read(edit self, words: [Str], line: Int) {
     "at" => @read_waypoint(rest)
     "radio" => @read_radio(rest)
     "restart" => @read_restart(rest)
+    "listen" => @read_listen(rest, line)
     "silence" => set_once(edit @silence, read_length(rest, :bad_silence))
     "roll" => @read_roll(rest, line)
     "due" => @read_due(rest, line)
@@ -192,6 +194,14 @@ fn Draft.read_restart(edit self, words: [Str]) {
 
   edit radio = @radios.first_where(radio => radio.name == words[0]) else fail Problem.unknown_radio
   radio.restarts.push(restart)
+}
+
+fn Draft.read_listen(edit self, words: [Str], line: Int) {
+  [name, "at", when, "for", _] = words else fail Problem.bad_listen
+  (at, length) = (read_time(when), read_length(words[4..], :bad_listen))
+  edit radio = @radios.first_where(radio => radio.name == name) else fail Problem.unknown_radio
+  radio.listens.push(Span { from: at, to: at + length })
+  @times_in_run.push(TimeInRun { at, line })
 }
 
 fn Draft.read_roll(edit self, words: [Str], line: Int) {

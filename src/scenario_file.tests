@@ -13,6 +13,8 @@ const every_kind_of_line = """
     at 1h 0 0
   restart ana at 30m for 1m
   restart ana at 40m
+  listen ana at 80m for 1h
+  listen ana at 0s for 3s
   silence 90s
   roll at 1h
   roll at 0s
@@ -28,8 +30,9 @@ test "every kind of line is read" {
   expect plan.parties[1].route[0] == Waypoint { time: 5m, place: Point { x: 900.0, y: -20.0 } }
 
   restarts = [Restart { at: 30m, downtime: 1m }, Restart { at: 40m, downtime: 0s }]
+  listens = [Span { from: 80m, to: 140m }, Span { from: 0s, to: 3s }]
   expect plan.radios
-    == [Setup { name: "ana", party: 1, budget: 50, drift: -40, switched_on: 3s, restarts }]
+    == [Setup { name: "ana", party: 1, budget: 50, drift: -40, switched_on: 3s, restarts, listens }]
 
   expect plan.silence == 90s and plan.rolls == [1h, 0s]
   expect plan.dues == [Due { party: 1, at: 70m }, Due { party: 0, at: 5m }]
@@ -60,6 +63,13 @@ const mistakes: List<(Text, Problem)> = [
   ("radio ben budget 1% drift -1000000", :bad_drift),
   ("restart ana", :bad_restart),
   ("restart ben at 1m", :unknown_radio),
+  ("listen ana at 1m", :bad_listen),
+  ("listen ana at 1m for 0s", :bad_listen),
+  ("listen ana at 1m for 1s 2s", :bad_listen),
+  ("listen ana at 1m for -1s", :bad_time),
+  ("listen ana at noon for 1s", :bad_time),
+  ("listen ana at 1h for 1s", :too_late),
+  ("listen ben at 1m for 1s\nradio ben budget 1%", :unknown_radio),
   ("silence", :bad_silence),
   ("silence 0s", :bad_silence),
   ("silence -1m", :bad_time),
