@@ -2,7 +2,8 @@
 //
 // Whatever drives it sleeps until `next_wake` and calls `begin_slot`. If the radio wakes, it
 // broadcasts its `packet`, and until the slot ends it answers each broadcast that it receives with
-// a `packet` of its own. Whether or not it woke, `end_slot` comes next.
+// a `packet` of its own. Whether or not it woke, `end_slot` comes next. The driver also says in
+// which slots the radio has been told to listen.
 import ./clock { Slot }
 import ./diary { Diary, Miss, Purpose }
 import ./directory { Directory, RadioId }
@@ -43,25 +44,30 @@ pub type Radio {
   claim 10 * @check_in_slots * 10_000 <= @meter.budget * @meter.slot
 
 // Switches a radio on. Its count of restarts is all that it remembers from before.
-pub fn Radio.new(id: RadioId, boot: Size, budget: Budget) -> Radio {
+pub fn Radio.new(id: RadioId, boot: Size, budget: Budget, drifts: Bool = false) -> Radio {
   claim result.directory.entries.is_empty() and result.meter.budget == budget
   claim result.id == id and result.boot == boot and result.meter.slot == 0
 
-  Radio { id, boot, meter: Meter(budget), directory: Directory(), diary: Diary() }
+  Radio { id, boot, meter: Meter(budget, drifts), directory: Directory(), diary: Diary() }
 }
 
-// Returns the next slot in which the radio has something to do.
-pub fn Radio.next_wake(self) -> Slot {
+// Returns the next slot in which the radio has something to do, supposing that it's told to listen
+// in every slot from `listens_from` on.
+pub fn Radio.next_wake(self, listens_from: Slot? = none) -> Slot {
   claim result > @meter.slot
   claim every skipped in @meter.slot + 1..result { not @meter.schedule.wakes_in(skipped) }
 
-  prime_slot = @meter.schedule.next_wake(@meter.slot)
-  booked_slot = @diary.first_booked_slot() else return prime_slot
-  min(prime_slot, max(booked_slot, @meter.slot + 1))
+  own_slot = match listens_from {
+    some(start) => @meter.next_listening_wake(start)
+    none => @meter.schedule.next_wake(@meter.slot)
+  }
+
+  booked_slot = @diary.first_booked_slot() else return own_slot
+  min(own_slot, max(booked_slot, @meter.slot + 1))
 }
 
 // Returns whether the radio wakes.
-pub fn Radio.begin_slot(edit self, slot: Slot) -> Bool {
+pub fn Radio.begin_slot(edit self, slot: Slot, listens: Bool = false) -> Bool {
   require slot > @meter.slot
   claim if @meter.schedule.wakes_in(slot) { result }
 
@@ -71,7 +77,7 @@ pub fn Radio.begin_slot(edit self, slot: Slot) -> Bool {
   claim @meter.slot == slot
 
   purpose = @reason_for_extra_slot(slot)
-  @is_awake = @meter.admit(slot, wants_extra: purpose is not none)
+  @is_awake = @meter.admit(slot, wants_extra: purpose is not none, listens: listens)
   if purpose == :check_in { @check_in_slots += 1 }
   @is_awake
 }

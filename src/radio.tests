@@ -269,3 +269,21 @@ test "a check-in isn't begun if introductions have spent what it needs" {
   expect misses.map(((_, miss)) => (miss.peer, miss.failure)) == [(ben, Failure.unaffordable)]
   expect radio.meter.savings(13_001) == 1
 }
+
+// The window is seven slots long, as above, and Ana has saved six. Her primes have left one more.
+test "a visit that the savings can't pay for goes ahead while the radio listens" {
+  var radio = Radio(ana, boot: 0, budget: 100)
+  _ = radio.run_alone(30s)
+  _ = radio.receive(ben_remembers_cat(5m), 30s)
+  _ = radio.run_alone(31s)
+
+  var misses = List<Miss>()
+  first = radio.next_wake()
+  for slot in first..first + 7 {
+    expect radio.begin_slot(slot, listens: true)
+    misses += radio.end_slot()
+  }
+
+  expect misses.map(miss => miss.failure) == [Failure.unanswered]
+  expect radio.meter.extra_slots == 7
+}
