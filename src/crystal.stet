@@ -1,4 +1,5 @@
 // Converts between the run's true time and what one radio's drifting clock shows.
+import ./clock { Slot }
 import ./scenario { Drift }
 
 pub data Crystal { switched_on: Duration, drift: Drift }
@@ -21,6 +22,11 @@ pub fn Crystal.reaches(self, reading: Duration) -> Duration {
   @switched_on + elapsed * 1us
 }
 
+// Returns the first slot that begins at or after `time`.
+pub fn Crystal.first_slot_from(self, time: Duration) -> Slot {
+  if time <= @switched_on { 1 } else { clock.slot_at(@shows(time - 1us)) + 1 }
+}
+
 // No run is this long, and sums of such times are exact.
 pub const longest_run = 24h * 365 * 1_000
 
@@ -38,4 +44,11 @@ test "reaches finds the first microsecond with that reading" (drift: Drift, micr
   reading = Int(micros) * 1us
   time = crystal.reaches(reading)
   expect crystal.shows(time - 1us) < reading <= crystal.shows(time)
+}
+
+test "a slot is the first from its own start, and not from just after" (drift: Drift, past: u16) {
+  crystal = Crystal { switched_on: 5s, drift }
+  slot = Int(past) + 1
+  start = crystal.reaches(clock.start_of(slot))
+  expect [-1us, 0s, 1us].map(offset => crystal.first_slot_from(start + offset) - slot) == [0, 0, 1]
 }

@@ -47,6 +47,7 @@ pub data Results {
 data Station {
   radio: Radio,
   lives: List<Span>,
+  listening: List<Span>,
   usage: Usage = Usage {},
   setup: Setup,
   woke_for: Map<RadioId, Purpose> = Map(),  // noted as it wakes, since packets change its diary
@@ -61,6 +62,18 @@ fn Station.crystal(self) -> Crystal { Crystal { switched_on: @life().from, drift
 fn Station.start_of(self, slot: Slot) -> Duration { @crystal().reaches(clock.start_of(slot)) }
 
 fn Station.is_in_prime_slot(self) -> Bool { @radio.meter.schedule.wakes_in(@radio.meter.slot) }
+
+// The first slot to come that begins once the radio's current or next listening has begun.
+fn Station.listens_from(self) -> Slot? {
+  if @listening.is_empty() { return none }
+  next = @radio.meter.slot + 1
+  span = try movement.span_from(@listening, @start_of(next))
+  max(next, @crystal().first_slot_from(span.from))
+}
+
+fn switch_on(id: RadioId, boot: Size, setup: Setup) -> Radio {
+  Radio(id, boot, setup.budget, drifts: setup.drift != 0)
+}
 
 // The edge of a slot. Each running radio has exactly one of these pending.
 data Event { time: Duration, begins: Bool, id: RadioId, slot: Slot }
@@ -97,7 +110,8 @@ fn Network.new(plan: Scenario, carries_introductions: Bool) -> Network {
   for id, setup in plan.radios {
     drawn = switches.below(switch_on_period.micros()) * 1us
     lives = setup.lives(setup.switched_on else drawn, plan.length)
-    stations.push(Station { radio: Radio(id, boot: 0, budget: setup.budget), lives, setup })
+    radio = switch_on(id, boot: 0, setup: setup)
+    stations.push(Station { radio, lives, listening: setup.listening(lives), setup })
   }
 
   links = Links(plan, stations.map(station => station.lives))
@@ -114,7 +128,7 @@ fn Network.new(plan: Scenario, carries_introductions: Bool) -> Network {
 fn Network.sleep(edit self, id: RadioId) {
   edit station = @stations[id]
   loop {
-    slot = station.radio.next_wake()
+    slot = station.radio.next_wake(station.listens_from())
     time = station.start_of(slot)
     if time < station.life().to {
       @events.push(Event { time, begins: true, id, slot }, comes_first)
@@ -126,7 +140,7 @@ fn Network.sleep(edit self, id: RadioId) {
     station.usage.extra_slots += station.radio.meter.extra_slots
     boot = station.radio.boot + 1
     if boot == station.lives.size { return }
-    station.radio = Radio(id, boot, station.setup.budget)
+    station.radio = switch_on(id, boot, station.setup)
   }
 }
 
@@ -134,7 +148,8 @@ fn Network.begin_slot(edit self, event: Event) {
   edit station = @stations[event.id]
   end = min(station.start_of(event.slot + 1), station.life().to)
   @events.push(Event { ..event, time: end, begins: false }, comes_first)
-  if not station.radio.begin_slot(event.slot) { return }
+  listens = movement.span_at(station.listening, event.time) is not none
+  if not station.radio.begin_slot(event.slot, listens) { return }
 
   station.usage.awake += end - event.time
   station.woke_for = station.radio.visits_in(event.slot)

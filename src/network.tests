@@ -651,3 +651,31 @@ test "watching changes nothing that any radio does" (outing: Outing, id: Choice)
     expect result.directory?.entries == unwatched.radios[radio].directory?.entries
   }
 }
+
+// Ana, alone for ten minutes, with `ana` added to her line.
+fn usage_alone(ana: Str, extra: Str) -> Usage {
+  text = "run 10m\nrange 0\nparty camp\nat 0s 0 0\nradio ana {ana}\n{extra}"
+  run_watched(scenario_file.parse(text)).radios[0].usage
+}
+
+test "a radio listens in the slots that begin from the start until the length is up" {
+  (at, length, slots) = each((5m, 10ms, 1), (5m, 10ms + 1us, 2), (5m + 1us, 10ms - 1us, 0))
+  expect usage_alone("budget 1% on 0s", "listen ana at {at} for {length}").extra_slots == slots
+}
+
+test "at one instant, a radio goes off or on before it's told to listen" {
+  (restart, slots) = each(("5m", 2), ("4m for 1m", 2), ("5m for 1us", 0), ("5m1us", 1))
+  extra = "restart ana at {restart}\nlisten ana at 5m for 20ms"
+  expect usage_alone("budget 100% on 0s", extra).extra_slots == slots
+}
+
+test "a radio that's told to listen all the time spends its whole budget, and no more" {
+  budget = each(1, 5, 50, 100)
+  usage = usage_alone("budget {budget}% on 0s", "listen ana at 0s for 100y")
+  expect 6s * budget - 20ms <= usage.awake <= 6s * budget  // It may owe two prime slots.
+}
+
+test "slots that drift makes uneven don't take a listening radio over its budget" {
+  (budget, drift) = (each("50%", "66.67%"), each(-50, 50, 999_800))
+  _ = usage_alone("budget {budget} drift {drift} on 9m", "listen ana at 9m for 1m")
+}

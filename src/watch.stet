@@ -80,8 +80,9 @@ fn after_first_silence(life: Span, drift: Drift, silence: Duration) -> Span? {
 
 // The watch has received a packet from `sender`, and `known` is its directory after that.
 pub fn Watch.hear(edit self, sender: RadioId, time: Duration, known: Directory) {
-  // Nothing is heard at the instant of going off or on, so the duties at `time` can all wait.
-  while @duties.last() is some((next, _)) and next < time { @do_next_duty() }
+  while @duties.last() is some((next, duty)) and (next, rank(duty)) <= (time, rank(:switch_on)) {
+    @do_next_duty()
+  }
 
   @contacts[sender].hear(time)
   for id, entry in known.entries { @contacts[id].learn(entry.sighting.taken) }

@@ -96,3 +96,17 @@ test "a party is in fact in range while it's on the very edge" {
 
   expect roll_call("{walk}\nloss 100%\ndue lake at {due}").log[1].truth == truth
 }
+
+// Ana's slot 3,003 begins at 30.02 s, and so does Ben's.
+test "a watch that listens can hear at the very instant that it comes on" {
+  listen = "listen cook at 30.02s for 1s\nroll at 30.02s\nloss 100% from 30.021s to 1m"
+  kept = if each(false, true) {
+    roll_call("restart cook at 30.02s\n{listen}")
+  } else {
+    roll_call(listen, cook: "on 30.02s")
+  }
+
+  expect kept.lines(1s).filter(line => line.contains("ana"))
+    == ["30.02s ana here in range", "40.02s ana lost in range"]
+  expect kept.roll[0].answer == Answer { status: :here, last_heard: 30.02s, is_overdue: false }
+}
