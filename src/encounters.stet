@@ -3,12 +3,14 @@ import ./directory { RadioId }
 import ./movement { Span }
 import ./scenario { Scenario }
 
-// Why two radios were awake together. With `chance`, one was waiting for somebody else.
+// Why two radios were awake together. With `chance`, one was waiting for somebody else, and neither
+// was listening outside its prime slots.
 pub table Means | title: Str {
   primes        | "primes"
   introduction  | "introduction"
   check_in      | "check-in"
   chance        | "chance"
+  listening     | "listening"
 }
 
 pub data Discovery { delay: Duration, means: Means }

@@ -488,3 +488,288 @@ test "base camp's false alarms are as README.md says" with scenarios {
       .ends_with("lost          3      0\noverdue       2      0\n")
   })
 }
+
+const lone_walker = """
+  run 2h30m
+  range 300
+  party camp
+    radio cook budget 1% on 0s
+    at 0s 0 0
+  party ridge
+    radio ana budget 1% on 1s
+    at 1h 4000 0
+    at 2h 0 0
+  due ridge at 2h
+  listen cook at 1h58m for 3s
+  """
+
+const lone_walker_report = """
+  LOG
+  time     radio  event  in fact
+  0:00:00  cook   on     -
+  1:58:01  ana    here   in range
+
+  ROLL
+  time     radio  party  status  last heard  overdue
+  2:30:00  ana    ridge  here    2:29:39     -
+
+  ALARMS
+  alarm    raised  false
+  lost          0      0
+  overdue       0      0
+
+  """
+
+test "a watch that listens hears a lone walker before she's due" with scenarios {
+  with_tool(() => {
+    expect run_command("--watch cook", input: lone_walker)
+      == CommandResult { stdout: lone_walker_report }
+  })
+}
+
+const passing_runner = """
+  run 2h
+  range 300
+  party camp
+    radio cook budget 1% on 0s
+    radio medic budget 1% drift -30 on 7s
+    at 0s 0 0
+  party runner
+    radio fay budget 1% drift 20 on 13s
+    at 1h40m -2000 290
+    at 2h 2000 290
+  listen fay at 1h50m for 3s
+  """
+
+const passing_runner_report = """
+  DISCOVERY
+  parties        encounters  found  missed  waiting  over bound  median     90%  longest
+  within camp             1      1       0        0           0  77.80s  77.80s   77.80s
+  camp - runner           2      2       0        0           0  24.00s  24.33s   24.33s
+  all                     3      3       0        0           0  24.33s  77.80s   77.80s
+
+  FOUND BY
+  means         encounters
+  primes                 1
+  introduction           1
+  check-in               0
+  chance                 0
+  listening              1
+
+  APPOINTMENTS
+  outcome                   introductions  check-ins
+  kept                                  1         36
+  missed: out of range                  0         16
+  missed: packet lost                   0          0
+  missed: off or restarted              0          0
+  missed: clock drift                   0          0
+  missed: over budget                   0          0
+
+  ENERGY
+  radio  party    primes  budget   awake  prime slots  extra slots  joules
+  cook   camp    251,257   1.00%  0.797%         5658           78   3.656
+  medic  camp    251,257   1.00%  0.789%         5652           22   3.619
+  fay    runner  251,257   1.00%  0.831%         5648          327   3.799
+
+  ENCOUNTERS
+  radio  radio  outcome          from       to   delay    bound
+  cook   medic  primes        0:00:07  2:00:00  77.80s  645.07s
+  cook   fay    introduction  1:49:36  1:50:23  24.33s  645.07s
+  medic  fay    listening     1:49:36  1:50:23  24.00s  645.07s
+
+  NEIGHBORS
+  radio  heard directly  only introduced
+  cook   medic fay       -
+  medic  cook fay        -
+  fay    cook medic      -
+
+  """
+
+test "a runner finds one radio by listening, and is introduced to the other" with scenarios {
+  with_tool(() => {
+    expect run_command("--details", input: passing_runner)
+      == CommandResult { stdout: passing_runner_report }
+  })
+}
+
+const overlapping_listens = """
+  run 2h
+  range 300
+  party camp
+    radio cook budget 5% on 0s
+    at 0s 0 0
+  party lake
+    radio ana budget 5% drift 250000 on 0s
+    at 0s 5000 0
+  listen cook at 1h1s for 2s
+  listen cook at 1h for 2s
+  listen cook at 1h30m1ms for 9ms
+  listen cook at 1h59m59s for 3s
+  listen ana at 1h for 4s
+  """
+
+const overlapping_listens_report = """
+  DISCOVERY
+  none
+
+  FOUND BY
+  means         encounters
+  primes                 0
+  introduction           0
+  check-in               0
+  chance                 0
+  listening              0
+
+  APPOINTMENTS
+  outcome                   introductions  check-ins
+  kept                                  0          0
+  missed: out of range                  0          0
+  missed: packet lost                   0          0
+  missed: off or restarted              0          0
+  missed: clock drift                   0          0
+  missed: over budget                   0          0
+
+  ENERGY
+  radio  party  primes  budget   awake  prime slots  extra slots  joules
+  cook   camp    53,59   5.00%  3.603%        25557          386  15.774
+  ana    lake    53,59   5.00%  3.603%        31948          483  15.775
+
+  """
+
+test "listening is counted in the radio's own slots, each of them once" with scenarios {
+  with_tool(() => {
+    expect run_command("", input: overlapping_listens)
+      == CommandResult { stdout: overlapping_listens_report }
+  })
+}
+
+const listen_cut_short = """
+  run 2h
+  range 300
+  party camp
+    radio cook budget 5% on 0s
+    at 0s 0 0
+  restart cook at 1h1s for 2s
+  listen cook at 1h for 5s
+  listen cook at 1h2s for 5s
+  """
+
+const listen_cut_short_report = """
+  DISCOVERY
+  none
+
+  FOUND BY
+  means         encounters
+  primes                 0
+  introduction           0
+  check-in               0
+  chance                 0
+  listening              0
+
+  APPOINTMENTS
+  outcome                   introductions  check-ins
+  kept                                  0          0
+  missed: out of range                  0          0
+  missed: packet lost                   0          0
+  missed: off or restarted              0          0
+  missed: clock drift                   0          0
+  missed: over budget                   0          0
+
+  ENERGY
+  radio  party  primes  budget   awake  prime slots  extra slots  joules
+  cook   camp    53,59   5.00%  3.563%        25549           96  15.595
+
+  """
+
+test "a restart ends the listening, and a line that finds the radio off does nothing"
+    with scenarios {
+  with_tool(() => {
+    expect run_command("", input: listen_cut_short)
+      == CommandResult { stdout: listen_cut_short_report }
+  })
+}
+
+const both_listening = """
+  run 1h10m
+  range 300
+  loss 100% from 1h to 1h3s
+  party camp
+    radio cook budget 5% on 0s
+    at 0s 0 0
+  party ridge
+    radio ana budget 5% on 5s
+    at 59m 600 0
+    at 1h1m 0 0
+  listen cook at 1h for 5s
+  listen ana at 1h2s for 2s
+  """
+
+const both_listening_report = """
+  DISCOVERY
+  parties       encounters  found  missed  waiting  over bound  median    90%  longest
+  camp - ridge           1      1       0        0           0   3.00s  3.00s    3.00s
+
+  FOUND BY
+  means         encounters
+  primes                 0
+  introduction           0
+  check-in               0
+  chance                 0
+  listening              1
+
+  APPOINTMENTS
+  outcome                   introductions  check-ins
+  kept                                  0          0
+  missed: out of range                  0          0
+  missed: packet lost                   0          0
+  missed: off or restarted              0          0
+  missed: clock drift                   0          0
+  missed: over budget                   0          0
+
+  ENERGY
+  radio  party  primes  budget   awake  prime slots  extra slots  joules
+  cook   camp    53,59   5.00%  3.664%        14908          482   9.355
+  ana    ridge   53,59   5.00%  3.595%        14891          192   9.171
+
+  ENCOUNTERS
+  radio  radio  outcome       from       to  delay   bound
+  cook   ana    listening  1:00:00  1:10:00  3.00s  31.27s
+
+  NEIGHBORS
+  radio  heard directly  only introduced
+  cook   ana             -
+  ana    cook            -
+
+  """
+
+test "two radios that listen find each other as soon as packets get through" with scenarios {
+  with_tool(() => {
+    expect run_command("--details --no-introductions", input: both_listening)
+      == CommandResult { stdout: both_listening_report }
+  })
+}
+
+test "a listen line that does nothing only adds a row to FOUND BY" with scenarios {
+  with_tool(() => {
+    summary =
+      small_summary.replace("\n\nAPPOINTMENTS", "\nlistening              0\n\nAPPOINTMENTS")
+    expect run_command("", input: small_camp + "\nlisten dev at 8s for 1m")
+      == CommandResult { stdout: summary }
+  })
+}
+
+test "a mistake in a listen line exits with 1, and names the line" with scenarios {
+  (line, message) = each(
+    ("listen zed at 30m for 1s", "no radio above has this name"),
+    (
+      "listen cook at 30m for 0s",
+      "expected `listen NAME at TIME for TIME`, with a length above 0s",
+    ),
+    ("listen cook at 1h for 1s", "this time has to be before the run's end"),
+  )
+
+  with_tool(() => {
+    expect run_command("", input: lone_cook + line)
+      == CommandResult { exit_code: 1, stderr: "radios: line 6: {message}\n" }
+  })
+}

@@ -51,6 +51,7 @@ data Station {
   usage: Usage = Usage {},
   setup: Setup,
   woke_for: Map<RadioId, Purpose> = Map(),  // noted as it wakes, since packets change its diary
+  is_listening: Bool = false,               // in its latest slot
 }
 
 fn Station.life(self) -> Span { @lives[@radio.boot] }
@@ -62,6 +63,8 @@ fn Station.crystal(self) -> Crystal { Crystal { switched_on: @life().from, drift
 fn Station.start_of(self, slot: Slot) -> Duration { @crystal().reaches(clock.start_of(slot)) }
 
 fn Station.is_in_prime_slot(self) -> Bool { @radio.meter.schedule.wakes_in(@radio.meter.slot) }
+
+fn Station.listens_in_extra_slot(self) -> Bool { @is_listening and not @is_in_prime_slot() }
 
 // The first slot to come that begins once the radio's current or next listening has begun.
 fn Station.listens_from(self) -> Slot? {
@@ -148,8 +151,8 @@ fn Network.begin_slot(edit self, event: Event) {
   edit station = @stations[event.id]
   end = min(station.start_of(event.slot + 1), station.life().to)
   @events.push(Event { ..event, time: end, begins: false }, comes_first)
-  listens = movement.span_at(station.listening, event.time) is not none
-  if not station.radio.begin_slot(event.slot, listens) { return }
+  station.is_listening = movement.span_at(station.listening, event.time) is not none
+  if not station.radio.begin_slot(event.slot, listens: station.is_listening) { return }
 
   station.usage.awake += end - event.time
   station.woke_for = station.radio.visits_in(event.slot)
@@ -218,6 +221,7 @@ fn Network.means(self, caller: RadioId, listener: RadioId) -> Means {
   match @stations[listener].woke_for.get(caller) else @stations[caller].woke_for.get(listener) {
     some(:introduction) => :introduction
     some(:check_in) => :check_in
+    none if [caller, listener].any(id => @stations[id].listens_in_extra_slot()) => :listening
     none => :chance
   }
 }

@@ -128,6 +128,29 @@ test "a visitor finds the radio that it woke for by introduction, and any other 
     == [Means.introduction, :chance, :primes]
 }
 
+// The same camp. At 10.03 s only Ana is outside her prime slots.
+test "listening takes the credit from chance alone, and only outside the listener's prime slots" {
+  (name, at, means) = each(
+    ("ana", 10.03s, Means.listening),
+    ("ana", 10.04s, Means.chance),
+    ("cat", 10.03s, Means.chance),
+  )
+  results = run_text("""
+    run 11s
+    range 0
+    party camp
+      at 0s 0 0
+      radio ana budget 10% on 8s
+      radio ben budget 1% on 0s
+      radio cat budget 1% on 7.53s
+      radio mast budget 100% on 0s
+    listen {name} at {at} for 10ms
+    """)
+
+  expect results.encounters.filter(one => one.low == 0).filter_map(one => one.discovery?.means)
+    == [Means.introduction, means, :primes]
+}
+
 test "the seed switches a radio on at some time in the first minute" {
   waits = List.filled_by(100, seed => {
     1m

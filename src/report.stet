@@ -83,7 +83,8 @@ fn percentile(sorted: [Duration], percent: Int) -> Text {
 }
 
 fn Report.means(self) -> Text {
-  rows = Means.all.map(means => {
+  has_listen_line = @plan.radios.any(setup => not setup.listens.is_empty())
+  rows = Means.all.filter(means => means != :listening or has_listen_line).map(means => {
     found = @results.encounters.count(encounter => encounter.discovery?.means == means)
     row: List<Text> = [means.title, "{found}"]
     row
