@@ -611,7 +611,10 @@ data Outing {
   seed: u16,
 }
 
-fn Outing.plan(self) -> Scenario {
+// A `listen` line. It often begins just as a radio is switched on.
+data Press { radio: Int where 0 <= it < 4, at: Beat?, length: Int where 1 <= it <= 200 }
+
+fn Outing.plan(self, presses: [Press] = []) -> Scenario {
   var text = "run 2s\nrange 100\nseed {@seed}\nloss {30 * @loss}%\nsilence {10ms * @silence}\n"
   for party, places in @places {
     text += "party p{party}\n"
@@ -625,6 +628,11 @@ fn Outing.plan(self) -> Scenario {
         text += "restart r{id} at {20ms * at} for {200ms * downtime}\n"
       }
     }
+  }
+
+  for press in presses {
+    at = 20ms * (press.at else @carriers[press.radio].on)
+    text += "listen r{press.radio} at {at} for {5ms * press.length}\n"
   }
 
   for at in @rolls { text += "roll at {20ms * at}\n" }
@@ -701,4 +709,66 @@ test "a radio that's told to listen all the time spends its whole budget, and no
 test "slots that drift makes uneven don't take a listening radio over its budget" {
   (budget, drift) = (each("50%", "66.67%"), each(-50, 50, 999_800))
   _ = usage_alone("budget {budget} drift {drift} on 9m", "listen ana at 9m for 1m")
+}
+
+test "the roll call matches a plain model while radios listen" (
+  outing: Outing,
+  presses: [Press; 6],
+  id: Choice,
+) {
+  plan = outing.plan(presses)
+  expect run(plan, watched: id).roll_call
+    == watch_model.roll_call(plan, history_of(plan, id, introductions: true))
+}
+
+// On a budget of 100% nothing is refused, and with no introductions there's no appointment in 2 s.
+test "a radio is awake once for each slot that its primes or any of its lines name" (
+  outing: Outing,
+  presses: [Press; 8],
+) {
+  var plan = outing.plan(presses)
+  for edit setup in plan.radios { setup.budget = 10_000 }
+  results = run(plan, introductions: false)
+  for id, setup in plan.radios {
+    expect results.radios[id].usage == usage_slot_by_slot(setup, plan.length)
+  }
+}
+
+fn usage_slot_by_slot(setup: Setup, end: Duration) -> Usage {
+  length = 10ms * 1_000_000 / (1_000_000 + setup.drift)
+  var usage = Usage {}
+  for life in setup.lives(setup.switched_on else panic("an outing says when"), end) {
+    usage.on += life.length()
+    for slot in 1..=life.length().micros().ceil_div(length.micros()) {
+      start = life.from + length * (slot - 1)
+      if slot % 3 == 0 or slot % 5 == 0 {
+        usage.prime_slots += 1
+      } else if setup.listens.any(line => life.from <= line.from <= start < line.to) {
+        usage.extra_slots += 1
+      } else {
+        continue
+      }
+
+      usage.awake += min(length, life.to - start)
+    }
+  }
+
+  usage
+}
+
+// Each radio listens twice, for up to 6 s, which it can often pay for, or for up to the whole run.
+test "radios that listen keep the rules at every wake" (
+  expedition: Expedition,
+  loss: scenario.Loss?,
+  listens: [(Second, Second, Bool); 8],
+) {
+  var plan = expedition.plan(loss else 0, drift_times: if loss is none { 0 } else { 1 })
+  for index, (at, length, is_long) in listens {
+    unit = if is_long { 1s } else { 10ms }
+    plan.radios[index % 4].listens.push(Span { from: 1s * at, to: 1s * at + unit * (length + 1) })
+  }
+
+  results = run_watched(plan)
+  expect results.total(:drifted) == 0
+  if loss is none { expect_all_within_bound(results) }
 }
