@@ -1,4 +1,6 @@
 // Counts the slots that a radio is awake for, and refuses any that its budget can't pay for.
+part proofs/meter
+
 import ./clock { Slot }
 import ./schedule { Budget, Schedule, fits_budget, whole_budget }
 
@@ -27,8 +29,15 @@ pub type Meter {
   claim @prime_slots <= @slot / @schedule.small + @slot / @schedule.large
   claim (@extra_slots - @listening_slots) * extra_slot_price <= @budget * @slot
 
+  // Listening leaves enough for the prime slots, which are never refused.
+  claim if @listening_slots > 0 {
+    leaves_enough(@schedule, @budget, @slot, @prime_slots + @extra_slots)
+  }
+  claim every method { @slot_cost == old @slot_cost }
+
 pub fn Meter.new(budget: Budget, drifts: Bool = false) -> Meter {
-  claim result.budget == budget and result.slot == 0
+  claim result.budget == budget and result.slot == 0 and result.listening_slots == 0
+  claim if not drifts or budget == 10_000 { result.slot_cost == 10_000 }
 
   slot_cost = if drifts and budget < whole_budget { uneven_slot_cost } else { whole_budget }
   Meter { budget, schedule: schedule.choose(budget), slot_cost }
@@ -49,8 +58,18 @@ fn Meter.allowance(self, slot: Slot) -> Int { @budget * slot / @slot_cost }
 // How many extra slots the whole budget can pay for at `slot`, and still pay for every later prime
 // slot. Only the next two can come too soon to pay for themselves.
 fn Meter.room(self, slot: Slot) -> Int {
+  claim if result > 0 {
+    leaves_enough(@schedule, @budget, slot, @prime_slots + @extra_slots + 1)
+  }
+
+  claim if @can_pay_for(slot) { result > 0 }
+
   first = @schedule.next_wake(slot)
   second = @schedule.next_wake(first)
+  prove is_multiple(@schedule, first) and is_multiple(@schedule, second)
+  spec awake = @prime_slots + @extra_slots
+  prove if @can_pay_for(slot) { (awake + 2) * 10_000 <= @budget * first }
+  prove if @can_pay_for(slot) { (awake + 3) * 10_000 <= @budget * second }
   most = min(@allowance(slot), min(@allowance(first) - 1, @allowance(second) - 2))
   most - @prime_slots - @extra_slots
 }
@@ -58,6 +77,7 @@ fn Meter.room(self, slot: Slot) -> Int {
 // Returns the next slot that the radio would wake for if it were to listen from `start` on.
 pub fn Meter.next_listening_wake(self, start: Slot) -> Slot {
   require start > @slot
+  claim @slot < result <= @schedule.next_wake(@slot)
 
   prime_slot = @schedule.next_wake(@slot)
   slot = max(start, ((@prime_slots + @extra_slots + 1) * @slot_cost).ceil_div(@budget))
@@ -76,11 +96,21 @@ pub fn Meter.admit(edit self, slot: Slot, wants_extra: Bool, listens: Bool = fal
   claim @prime_slots == old @prime_slots + if @schedule.wakes_in(slot) { 1 } else { 0 }
   claim @slot == slot and @budget == old @budget and @schedule == old @schedule
 
+  // Only the budget stops a radio from listening.
+  claim if listens and (old self).can_pay_for(slot) { result }
+  claim if not listens { @listening_slots == old @listening_slots }
+
   is_prime_slot = @schedule.wakes_in(slot)
   is_visit = not is_prime_slot and wants_extra and @savings(slot) > 0
   only_listens = listens and not is_prime_slot and not is_visit and @room(slot) > 0
   is_extra_slot = is_visit or only_listens
   proof primes_leave_a_fifth(@schedule, @budget, slot)
+  proof pair_pays_for_itself(@schedule, @budget, slot)
+  prove is_prime_slot == is_multiple(@schedule, slot)
+  prove if @listening_slots > 0 and is_prime_slot {
+    leaves_enough(@schedule, @budget, slot, @prime_slots + @extra_slots + 1)
+  }
+
   @slot = slot
   if is_prime_slot { @prime_slots += 1 }
   if is_extra_slot { @extra_slots += 1 }

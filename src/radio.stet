@@ -70,6 +70,8 @@ pub fn Radio.next_wake(self, listens_from: Slot? = none) -> Slot {
 pub fn Radio.begin_slot(edit self, slot: Slot, listens: Bool = false) -> Bool {
   require slot > @meter.slot
   claim if @meter.schedule.wakes_in(slot) { result }
+  claim if listens and (old @meter).can_pay_for(slot) { result }
+  claim if not listens { @meter.listening_slots == old @meter.listening_slots }
 
   // Every slot that it wakes for is counted against the budget.
   claim @meter.prime_slots + @meter.extra_slots

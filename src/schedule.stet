@@ -12,6 +12,7 @@ const largest_prime = 25_013
 pub type Schedule { pub readonly small: Int, pub readonly large: Int } where 2 <= small < large
   claim is_prime(@small) and is_prime(@large)
   claim @large <= largest_prime
+  claim 3 * @large <= 5 * @small
 
 pub spec fn is_prime(n: Int) -> Bool {
   n >= 2 and every divisor in 2..n { n % divisor != 0 }
@@ -49,13 +50,31 @@ proof fn largest_two_are_prime() {
   no_large_divisor(largest_prime, 159)
 }
 
+// Each of these primes is at most five thirds of the one before it.
+const ladder = [
+  3, 5, 7, 11, 17, 23, 37, 61, 101, 167, 277, 461, 761, 1_259, 2_089, 3_469, 5_779, 9_631, 16_033,
+  25_013,
+]
+
+proof fn a_prime_comes_soon(n: Int) {
+  require 2 <= n < largest_prime
+  claim any prime in ladder { n < prime and 3 * prime <= 5 * n and is_prime(prime) }
+
+  prove every prime in ladder { is_prime(prime) } by {
+    prove every tried in 2..min(prime, 159) { prime % tried != 0 }
+    no_large_divisor(prime, min(prime, 159))
+  }
+}
+
 fn prime_after(n: Int) -> Int {
   require n >= 2
   proved require n < largest_prime
   claim n < result <= largest_prime and is_prime(result)
+  claim 3 * result <= 5 * n
   claim every skipped in n + 1..result { not is_prime(skipped) }
 
   proof largest_two_are_prime()
+  proof a_prime_comes_soon(n)
   var candidate = n + 1
   while not has_no_divisor(candidate) {
     invariant candidate <= largest_prime
