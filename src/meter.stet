@@ -67,9 +67,6 @@ fn Meter.room(self, slot: Slot) -> Int {
   first = @schedule.next_wake(slot)
   second = @schedule.next_wake(first)
   prove is_multiple(@schedule, first) and is_multiple(@schedule, second)
-  spec awake = @prime_slots + @extra_slots
-  prove if @can_pay_for(slot) { (awake + 2) * 10_000 <= @budget * first }
-  prove if @can_pay_for(slot) { (awake + 3) * 10_000 <= @budget * second }
   most = min(@allowance(slot), min(@allowance(first) - 1, @allowance(second) - 2))
   most - @prime_slots - @extra_slots
 }

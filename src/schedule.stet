@@ -60,10 +60,7 @@ proof fn a_prime_comes_soon(n: Int) {
   require 2 <= n < largest_prime
   claim any prime in ladder { n < prime and 3 * prime <= 5 * n and is_prime(prime) }
 
-  prove every prime in ladder { is_prime(prime) } by {
-    prove every tried in 2..min(prime, 159) { prime % tried != 0 }
-    no_large_divisor(prime, min(prime, 159))
-  }
+  prove every prime in ladder { is_prime(prime) } by { no_large_divisor(prime, min(prime, 159)) }
 }
 
 fn prime_after(n: Int) -> Int {

@@ -28,8 +28,6 @@ pub spec fn Meter.can_pay_for(self, slot: Int) -> Bool {
 proof fn earns_two(primes: Schedule, budget: Budget) {
   require fits_budget(primes, budget)
   claim budget * primes.small >= 20_000
-
-  prove 20_000 * primes.large <= budget * primes.small * primes.large
 }
 
 // Of three prime slots, two are multiples of one prime. So two slots are earned in between.
@@ -45,8 +43,7 @@ proof fn pair_pays_for_itself(primes: Schedule, budget: Budget, slot: Int) {
   } by {
     earns_two(primes, budget)
     multiples_are_apart(primes.small, slot, first, second)
-    multiples_are_apart(primes.large, slot, first, second)
-    prove second - slot >= primes.small
+    multiples_are_apart(primes.large, slot, first, second)  // It may be either prime.
   }
 }
 
