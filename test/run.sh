@@ -48,6 +48,15 @@ expect_count 45 ' back +in range$'
 expect_count $((1440 * 49)) '^[0-9:]+ +r[0-9]+ +p[0-9] '
 expect_count 49 '^24:00:00 .* here .* -$'
 
+# They're all told to listen all day, so each spends its whole budget, and no more.
+{
+  cat crowd
+  awk '$1 == "radio" { print "listen " $2 " at 1m for 100y" }' crowd
+} | "$PROGRAM" > out
+expect_line '^all +1225 +1225 +0 +0 +0 '
+expect_line '^listening +[1-9]'
+expect_count 50 ' 1\.00% +1\.000% '
+
 # Sixty radios on small budgets share a camp for a day, with the worst drift that's allowed for, and
 # each restarts once. They ask for more than they can pay for, of both kinds of appointment.
 {
@@ -90,6 +99,14 @@ party far
 END
 "$PROGRAM" extremes > out
 expect_budgets_kept 4
+
+# The longest listening, on each of those clocks.
+{
+  cat extremes
+  awk '$1 == "radio" { print "listen " $2 " at " $NF " for 100y" }' extremes
+} | "$PROGRAM" > out
+expect_line '^eager .* 100\.000% '
+expect_count 3 ' 0\.01% +0\.010% '
 
 # The longest silence doesn't pass on any of their clocks, so nobody is lost or judged.
 printf 'silence 100y\ndue far at 0s\n' >> extremes
