@@ -26,6 +26,7 @@ Twice as many radios in one place take about eight times as long.
   the last five minutes. The receiver books an extra wake for each new one's next prime slot.
 - **It checks in** two minutes after it last heard a radio. Every appointment is widened for clocks
   that are off by up to 50 ppm, and is paid for from the last fifth of the budget.
+- **It listens** when it's told to, by waking in every slot that its budget can pay for.
 - **A restart** wipes its clock, its savings and what it knew, apart from a count of restarts. That
   count tells others which schedule is the newer one.
 
@@ -48,6 +49,7 @@ src/radio.stet has these rules, and src/network.stet is the simulated network.
       at 50m 20 0
 
     restart ana at 90m for 2m   # without `for`, it's back at once
+    listen cook at 48m for 3s   # below that radio's line, as often as you like
 
     silence 5m                  # for --watch: above 0s, and 10m if left out
     roll at 45m                 # take the roll then, as well as at the run's end
@@ -56,6 +58,16 @@ src/radio.stet has these rules, and src/network.stet is the simulated network.
 A radio with no `on` is switched on at a random time in the first minute. Roll and due times come
 in any order, and have to be before the run's end.
 
+A `listen` line keeps a radio awake in each of its slots that begins in that time, and it broadcasts
+and replies in each. The start has to be before the run's end, and the length above 0s. The lines come
+in any order, and overlaps merge. Going off or restarting ends the listening, and a line that finds
+the radio off does nothing. At one instant, the radio goes off or on first.
+
+**Listening never takes a radio over its budget,** so keep it short. A 1% radio that's alone saves up
+nearly 8 s an hour, and 3 s is enough to hear any 1% radio in range, unless packets are lost. Once
+the budget is spent, the radio wakes only for its primes and for each slot that it earns, and it
+misses appointments as `over budget` until the listening ends and it has saved up again.
+
 ## Reading the report
 An *encounter* is an unbroken time in which two radios are both on and in range, so a restart or a
 return begins a new one. Its *delay* lasts until each has heard the other.
@@ -63,9 +75,9 @@ return begins a new one. Its *delay* lasts until each has heard the other.
 | Table | What it shows |
 |-|-|
 | DISCOVERY | Encounters that ended in discovery (`found`), that ended without it (`missed`), or that the end of the run cut short (`waiting`). `over bound` counts those that went a whole bound without discovery. The delays are of those that were found. |
-| FOUND BY | Why the two were awake together. `chance` means that one was waiting for somebody else. |
+| FOUND BY | Why the two were awake together. `chance` means that one was waiting for somebody else. `listening` takes its place if either was listening outside its own prime slots, and has a row only if the scenario has a `listen` line. |
 | APPOINTMENTS | How many were kept, and why the rest were missed. Each retry counts as one. |
-| ENERGY | Time awake, as a share of the time switched on, and joules at 60 mW awake and 0.03 mW asleep. |
+| ENERGY | Time awake, as a share of the time switched on, and joules at 60 mW awake and 0.03 mW asleep. Extra slots are those for appointments or listening, outside the prime slots. Each counts once. |
 | ENCOUNTERS, NEIGHBORS | With `--details`: each encounter beside its bound, and whom each radio has heard, or only been introduced to, since it last started. |
 
 ## Keeping a roll call
@@ -128,19 +140,25 @@ is only tested.
 **Meeting in time**
 - Proved: every budget gets two consecutive primes that fit it, and any two radios have a bound.
   Without drift, their schedules have them awake together within that bound, whenever they were
-  switched on and whenever they came into range. A radio keeps its primes, and appointments never
-  make it skip a prime slot.
+  switched on and whenever they came into range. A radio keeps its primes, and neither appointments
+  nor listening make it skip a prime slot.
 - Only tested: that the network then lets each hear the other, and that the primes are the smallest
   that fit (for all 10,000 budgets).
 
 **The budget**
 - Proved: from when it's switched on, a radio never wakes for a larger share of its slots than its
-  budget, counting its primes and its appointments together. Every wake is counted, and no packet or
-  missed appointment changes the count or the budget. The slots that it charges to check-ins stay
-  within a tenth of the budget.
+  budget, counting its primes, its appointments and its listening together. Every wake is counted
+  exactly once, and no packet or missed appointment changes the count or the budget. The slots that it
+  charges to check-ins stay within a tenth of the budget.
 - Only tested: which slots are charged to check-ins, the budget in true time and over restarts, and
   the report's totals. The budget is checked at every wake, in runs that include 30 radios on 0.1%
   and 0.3% for three hours.
+
+**Listening**
+- Proved: a radio that's told to listen as a slot begins does wake, unless that would take it over its
+  budget then or at a later prime slot. That's for a radio with no drift, or with a budget of 100%.
+- Only tested: listening with drift, which slots a `listen` line covers and that the radio doesn't
+  sleep past them, what listening leaves for appointments, and that reports without it are as before.
 
 **Heard, or only introduced**
 - Proved: a radio's list of those heard directly holds exactly the senders of the packets that it has
