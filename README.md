@@ -151,25 +151,27 @@ is only tested.
   exactly once, and no packet or missed appointment changes the count or the budget. The slots that it
   charges to check-ins stay within a tenth of the budget.
 - Only tested: which slots are charged to check-ins, the budget in true time and over restarts, and
-  the report's totals. The budget is checked at every wake, in runs that include 30 radios on 0.1%
-  and 0.3% for three hours.
+  the report's totals. The tests check the budget at every wake, in runs that include 30 radios on
+  0.1% and 0.3% for three hours.
 
 **Listening**
 - Proved: a radio that's told to listen as a slot begins does wake, unless that would take it over its
-  budget then or at a later prime slot. That's for a radio with no drift, or with a budget of 100%.
-- Only tested: listening with drift, which slots a `listen` line covers and that the radio doesn't
-  sleep past them, what listening leaves for appointments, and that reports without it are as before.
+  budget then or at a later prime slot. That's for a radio that keeps none of its budget back for
+  drift. It isn't a promise that the radio stays awake for a whole `listen` line, or hears anyone.
+- Only tested: that a radio keeps nothing back if it has no drift or a budget of 100%, and how the
+  others listen. Also which slots a `listen` line covers and that the radio doesn't sleep past them,
+  what listening leaves for appointments, and that reports without it are as before.
 
 **Heard, or only introduced**
 - Proved: a radio's list of those heard directly holds exactly the senders of the packets that it has
-  received since it started. A packet changes nobody's place on it but the sender's, and waking and
-  sleeping change nobody's. Every other radio that it knows of is listed as only introduced.
+  received since it started, whatever those packets say of others. Every other radio that it knows of
+  is listed as only introduced.
 - Only tested: that the network delivers packets only in range, and printing those lists.
 
 **Drift**
-- Proved: a window that's worked out from news up to a day old overlaps one of the other radio's prime
-  slots, if each clock runs at a steady rate within 50 ppm and the other hasn't restarted. That's for
-  clocks that show up to 1,000 years.
+- Proved: an appointment's *window*, the slots that a radio sets aside for it, overlaps one of the other
+  radio's prime slots. That's if it heard the other for itself up to a day before, each clock runs at a
+  steady rate within 50 ppm, and the other hasn't restarted.
 - Only tested: how soon and how wide the window is, that the radio books it and stays awake for it,
   that news is still good enough after passing through other radios' clocks, and therefore that
   drift costs no appointment in a run where every clock is within 50 ppm. One clock that's further off
@@ -190,7 +192,8 @@ restarts that are passed to it.
   silence ago, by the watch's clock. Going off forgets that hearing. A radio is logged as lost
   exactly when its silence has run out, and at that very microsecond. Judging leaves it overdue exactly
   when it isn't here, and only a hearing ends that. News from others changes neither who's here nor
-  who's overdue. Each answer in the roll agrees on both with the log so far.
+  who's overdue. Each answer in the roll agrees on both with that radio's events so far, taken in the
+  order that they happened. LOG can print those at one instant in another order.
 - Only tested: passing those things to the record, in order, what the watch's clock shows, when
   judging is put off, `nearby`, `gone` and `unknown`, `in fact`, merging the radios' logs, counting
   alarms, and that watching changes nothing that any radio does. Generated runs are compared with a
