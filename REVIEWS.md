@@ -62,3 +62,48 @@ LOG in question 3 below, and nothing panicked.
    rows come first?
 4. **A radio with no `on` is off at 0s,** so `listen cook at 0s for 1h` does nothing, without a warning.
    That's the ticket's rule, but it's also the obvious way to ask for listening from the start.
+
+## 2027-01-08, at 3f28ad6 (a second look, at what the first left out)
+One more bug was found, also in speed. No report gave a wrong answer, and nothing panicked. The code
+hasn't changed since the review above, so its bug and its questions still stand.
+
+### What was tried
+- 3,000 random scenarios with movement, many on the very edge of range, against exact geometry. All
+  41,000 encounters matched, as did `in fact` for 2,000 overdue alarms.
+- Each of those again: turned and scaled, started 50 years later, with its loss given in pieces and its
+  other lines reversed and repeated, and moved to map coordinates in the millions. Only the last changed
+  any report, and just two, where rounding printed an encounter's end a second earlier.
+- 2,000 more, with every radio as the watch in turn, and with names such as `at`, `budget` and `all`.
+  The last roll agreed with NEIGHBORS, DISCOVERY and FOUND BY with ENCOUNTERS, and ALARMS with LOG. In
+  the half without restarts, each `nearby` radio was `here` for some other radio at that time.
+- Losses of 1%, 10%, 50% and 90%, over 100,000 first meetings each, which succeeded at the right rates.
+- Odd and repeated options, a folder for a file, and closed input and output. Each exit code was right.
+- Gaps that README.md names. A LOG of 1.2 million rows took 520 MB, as it warns. A neighbor's faulty
+  clock cost check-ins, a limit that the owner has accepted.
+- Large budgets in one camp for a day: 50 radios on 10% took 137 s, and ten on 100% took 57 s. That isn't
+  counted as a bug, since the radios really do exchange that many packets.
+
+### Bugs
+1. **Recorded tracks for many parties take minutes, where seconds would do.** This is one day for 100
+   walkers, 200 m apart on a trail, with a position for each second, as a GPS logger gives it (154 MB):
+
+       walk() { awk -v step=$1 'BEGIN { print "run 24h\nrange 300"; for (p = 0; p < 100; p++) {
+         print "party p" p "\nradio r" p " budget 1%"
+         for (t = 0; t <= 86400; t += step) print "at " t "s", 200 * p + t, 0 } }'; }
+       walk 86400 > ends.txt
+       walk 1 > tracks.txt
+
+   - Right: tracks.txt takes a few seconds. It describes the same run as ends.txt, which takes 0.8 s, and
+     their reports match to the byte. Reading it takes only 0.7 s, as a mistake on its last line shows,
+     and only 99 pairs are ever in range. README.md gives five seconds for a day with 50 radios, and
+     warns only of radios in one place.
+   - Seen: it takes 114 s. The first 50 walkers take 32 s, against 0.4 s. A week of 200 parties that
+     wander freely, with a position each minute (52 MB), took 116 s while three other runs were going.
+
+### For the owner to decide
+1. **A radio can spend all its savings, for good, on radios that it can never reach.** Put cook at 0 0,
+   one radio at 250 0 and ten at 500 0, all on 1% and standing still, with `range 300`. The middle radio
+   keeps introducing the ten, so cook tries each again after every three-minute rest. In 4 h it wakes for
+   nearly 2,900 extra slots, which is all that it earns, and uses 8.9 J against 7.2 J with
+   `--no-introductions`. That follows NOTES.md and keeps to the budget, but it's a quarter more battery.
+   Should the rest grow each time that a radio gives up on the same one?
