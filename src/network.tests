@@ -772,3 +772,25 @@ test "radios that listen keep the rules at every wake" (
   expect results.total(:drifted) == 0
   if loss is none { expect_all_within_bound(results) }
 }
+
+pub data SlotRecord { start: Duration, was_awake: Bool }
+pub data LifeRecord { during: Span, slots: List<SlotRecord> }
+
+// Steps through a run, and returns every slot of every life of each radio.
+pub fn record_slots(plan: Scenario, introductions: Bool) -> List<List<LifeRecord>> {
+  var network = Network(plan, introductions), wakes = Set<(RadioId, Duration)>()
+  while network.events.pop(comes_first) is some(event) {
+    if event.begins { network.begin_slot(event) } else { network.end_slot(event) }
+    if event.begins and network.awake.has(event.id) { wakes.add((event.id, event.time)) }
+  }
+
+  List.filled_by(plan.radios.size, id => network.stations[id].lives.map(during => {
+    crystal = Crystal { switched_on: during.from, drift: plan.radios[id].drift }
+    slots = List.filled_by(clock.slot_at(crystal.shows(during.to - 1us)), past => {
+      start = crystal.reaches(10ms * past)
+      SlotRecord { start, was_awake: wakes.has((id, start)) }
+    })
+
+    LifeRecord { during, slots }
+  }))
+}
