@@ -24,6 +24,8 @@
 10. Without a `listen` line, listening changes nothing in any report.
 11. Each slot that a radio is awake for shows in ENERGY exactly once, however many reasons it had to
     wake.
+12. A `listen` line gets a warning exactly when it found its radio off, or the radio slept through one
+    of its slots. Warnings change neither the report nor the exit code.
 
 ## Other rules that a user would notice
 - The budget covers primes, appointments and listening together, from power-on up to any moment. So
@@ -36,6 +38,8 @@
 - An appointment goes ahead in any slot that the radio listens in, whatever its savings.
 - A `listen` line that finds the radio off stays without effect when the radio comes on. It still
   gives FOUND BY its `listening` row.
+- A `listen` line so short that no slot begins in it gets no warning, unless it finds the radio off.
+- Warnings are printed before the report, so they appear even if it can't be written.
 - A check-in isn't agreed over the air. Each radio plans to wake for one of the other's prime slots,
   and whichever visit comes first serves for both.
 - A "missed meeting" is reported in both senses: two radios that parted without finding each other,

@@ -68,6 +68,17 @@ nearly 8 s an hour, and 3 s is enough to hear any 1% radio in range, unless pack
 the budget is spent, the radio wakes only for its primes and for each slot that it earns, and it
 misses appointments as `over budget` until the listening ends and it has saved up again.
 
+A line that finds its radio off, or covers a slot that the radio sleeps through, gets a warning on
+standard error:
+
+    radios: line 9: listening skipped: cook is off
+    radios: line 11: listening cut short: cook ran out of budget at 1:55:14
+
+The time is when the first such slot began, on the run's clock. Each line is judged by its own slots,
+even where lines overlap. Going off, restarting or the run's end ends those slots, and is no reason to
+warn. Warnings come in the order of the lines, with every option, and change neither the report nor
+the exit code.
+
 ## Reading the report
 An *encounter* is an unbroken time in which two radios are both on and in range, so a restart or a
 return begins a new one. Its *delay* lasts until each has heard the other.
@@ -160,7 +171,8 @@ is only tested.
   drift. It isn't a promise that the radio stays awake for a whole `listen` line, or hears anyone.
 - Only tested: that a radio keeps nothing back if it has no drift or a budget of 100%, and how the
   others listen. Also which slots a `listen` line covers and that the radio doesn't sleep past them,
-  what listening leaves for appointments, and that reports without it are as before.
+  what listening leaves for appointments, and that reports without it are as before. The warnings of
+  generated runs are compared with a record of every slot.
 
 **Heard, or only introduced**
 - Proved: a radio's list of those heard directly holds exactly the senders of the packets that it has

@@ -48,6 +48,8 @@ fn main() -> u8 {
 
   results = network.run(plan, introductions: not options.no_introductions, watched: watched)
   tables = Report { plan, results }
+  for warning in tables.warnings() { Log.line("radios: {system.unquoted_line(warning)}") }
+
   var output = if results.roll_call is some(kept) {
     tables.roll_call(kept)
   } else {

@@ -6,6 +6,7 @@ import ./crystal { Crystal }
 import ./diary { Miss, Purpose }
 import ./directory { Directory, RadioId }
 import ./encounters { Encounter, Links, Means }
+import ./listening { Audit, Warning }
 import ./movement { Span }
 import ./radio { Packet, Radio }
 import ./scenario { Scenario, Setup }
@@ -40,7 +41,8 @@ pub data Results {
   radios: List<RadioResult>,
   encounters: List<Encounter>,
   appointments: Map<(Purpose, Fate), Int>,
-  roll_call: RollCall? = none,  // if a radio was watched
+  warnings: List<Warning> = [],  // in the order of their lines
+  roll_call: RollCall? = none,   // if a radio was watched
 }
 
 // A radio and its hardware. Its count of restarts is the index of its current life.
@@ -48,6 +50,7 @@ data Station {
   radio: Radio,
   lives: List<Span>,
   listening: List<Span>,
+  audit: Audit,
   usage: Usage = Usage {},
   setup: Setup,
   woke_for: Map<RadioId, Purpose> = Map(),  // noted as it wakes, since packets change its diary
@@ -114,7 +117,8 @@ fn Network.new(plan: Scenario, carries_introductions: Bool) -> Network {
     drawn = switches.below(switch_on_period.micros()) * 1us
     lives = setup.lives(setup.switched_on else drawn, plan.length)
     radio = switch_on(id, boot: 0, setup: setup)
-    stations.push(Station { radio, lives, listening: setup.listening(lives), setup })
+    audit = Audit(id, setup, lives)
+    stations.push(Station { radio, lives, listening: setup.listening(lives), audit, setup })
   }
 
   links = Links(plan, stations.map(station => station.lives))
@@ -155,6 +159,7 @@ fn Network.begin_slot(edit self, event: Event) {
   if not station.radio.begin_slot(event.slot, listens: station.is_listening) { return }
 
   station.usage.awake += end - event.time
+  station.audit.note_wake(Span { from: event.time, to: end })
   station.woke_for = station.radio.visits_in(event.slot)
   @broadcast(event.id, event.time)
   @awake.push(event.id)
@@ -269,7 +274,9 @@ fn Network.results(self) -> Results {
     }
   })
 
-  Results { radios, encounters: @links.encounters(), appointments: @appointments }
+  var warnings = @stations.flat_map(station => station.audit.warnings())
+  warnings.sort_by(warning => warning.line)
+  Results { radios, encounters: @links.encounters(), appointments: @appointments, warnings }
 }
 
 pub fn Results.count(self, purpose: Purpose, fate: Fate) -> Int {

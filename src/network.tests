@@ -743,7 +743,9 @@ fn usage_slot_by_slot(setup: Setup, end: Duration) -> Usage {
       start = life.from + length * (slot - 1)
       if slot % 3 == 0 or slot % 5 == 0 {
         usage.prime_slots += 1
-      } else if setup.listens.any(line => life.from <= line.from <= start < line.to) {
+      } else if setup.listens.any(
+        line => life.from <= line.during.from and line.during.has(start)
+      ) {
         usage.extra_slots += 1
       } else {
         continue
@@ -765,7 +767,8 @@ test "radios that listen keep the rules at every wake" (
   var plan = expedition.plan(loss else 0, drift_times: if loss is none { 0 } else { 1 })
   for index, (at, length, is_long) in listens {
     unit = if is_long { 1s } else { 10ms }
-    plan.radios[index % 4].listens.push(Span { from: 1s * at, to: 1s * at + unit * (length + 1) })
+    during = Span { from: 1s * at, to: 1s * at + unit * (length + 1) }
+    plan.radios[index % 4].listens.push(scenario.Listen { line: index, during })
   }
 
   results = run_watched(plan)

@@ -25,6 +25,18 @@ pub fn Report.roll_call(self, kept: RollCall) -> Text uses nothing {
   [@log(kept), @roll(kept), alarms(kept)].join("\n")
 }
 
+pub fn Report.warnings(self) -> List<Text> uses nothing {
+  @results.warnings.map(warning => {
+    name = @plan.radios[warning.radio].name
+    what = match warning.shortfall {
+      :skipped => "skipped: {name} is off"
+      :cut_short(time) => "cut short: {name} ran out of budget at {time_of_run(time)}"
+    }
+
+    "line {warning.line}: listening {what}"
+  })
+}
+
 // Lays out a table whose first `labels` columns hold words, and whose others hold numbers.
 fn section(title: Str, heading: List<Text>, rows: List<List<Text>>, labels: Int = 1) -> Text {
   if rows.is_empty() { return "{title}\nnone\n" }

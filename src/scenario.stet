@@ -33,10 +33,11 @@ pub data Setup {
   drift: Drift = 0,
   switched_on: Duration? = none,  // if there's none, it's drawn from the seed
   restarts: List<Restart> = [],
-  listens: List<Span> = [],  // as the scenario gives them
+  listens: List<Listen> = [],  // as the scenario gives them
 }
 
 pub data Restart { at: Duration, downtime: Duration }
+pub data Listen { line: Int, during: Span }
 
 // Where storms overlap, the one that's listed last applies.
 pub fn Scenario.loss_at(self, time: Duration) -> Loss {
@@ -62,7 +63,7 @@ pub fn Setup.lives(self, switched_on: Duration, end: Duration) -> List<Span> {
 // overlap.
 pub fn Setup.listening(self, lives: [Span]) -> List<Span> {
   var spans = List<Span>()
-  for listen in @listens.sorted_by(listen => listen.from) {
+  for listen in @listens.map(given => given.during).sorted_by(span => span.from) {
     life = movement.span_at(lives, listen.from) else continue
     to = min(listen.to, life.to)
     if edit spans.last() is some(last) and listen.from < last.to {
@@ -87,7 +88,7 @@ test "restarts may be out of order, overlap, or fall outside the run" {
 test "listening merges overlaps, ends with a life, and doesn't begin while the radio is off" {
   lives = [Span { from: 5s, to: 20s }, Span { from: 30s, to: 50s }, Span { from: 50s, to: 1m }]
   listens = [(50s, 51s), (8s, 12s), (9s, 10s), (6s, 9s), (4s, 1m), (20s, 1m), (45s, 55s)].map(
-    ((from, to)) => Span { from, to }
+    ((from, to)) => Listen { line: 1, during: Span { from, to } }
   )
   radio = Setup { name: "ana", party: 0, budget: 100, listens }
   expect radio.listening(lives)

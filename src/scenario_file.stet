@@ -1,7 +1,7 @@
 // Reads a scenario from text, in the format that README.md describes.
 import time
 import ./movement { Point, Route, Span, Waypoint }
-import ./scenario { Drift, Due, Loss, Party, Restart, Scenario, Setup, Storm }
+import ./scenario { Drift, Due, Listen, Loss, Party, Restart, Scenario, Setup, Storm }
 import ./schedule { Budget }
 
 // This keeps every sum of times, and every count of slots times a budget, inside an Int.
@@ -200,7 +200,7 @@ fn Draft.read_listen(edit self, words: [Str], line: Int) {
   [name, "at", when, "for", _] = words else fail Problem.bad_listen
   (at, length) = (read_time(when), read_length(words[4..], :bad_listen))
   edit radio = @radios.first_where(radio => radio.name == name) else fail Problem.unknown_radio
-  radio.listens.push(Span { from: at, to: at + length })
+  radio.listens.push(Listen { line, during: Span { from: at, to: at + length } })
   @times_in_run.push(TimeInRun { at, line })
 }
 

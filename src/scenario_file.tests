@@ -30,7 +30,10 @@ test "every kind of line is read" {
   expect plan.parties[1].route[0] == Waypoint { time: 5m, place: Point { x: 900.0, y: -20.0 } }
 
   restarts = [Restart { at: 30m, downtime: 1m }, Restart { at: 40m, downtime: 0s }]
-  listens = [Span { from: 80m, to: 140m }, Span { from: 0s, to: 3s }]
+  listens = [
+    Listen { line: 15, during: Span { from: 80m, to: 140m } },
+    Listen { line: 16, during: Span { from: 0s, to: 3s } },
+  ]
   expect plan.radios
     == [Setup { name: "ana", party: 1, budget: 50, drift: -40, switched_on: 3s, restarts, listens }]
 
