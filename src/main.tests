@@ -1010,3 +1010,84 @@ test "a line gets a warning exactly when its radio was off, or slept through one
     expect (ended.exit_code, ended.stderr) == (0, warnings)
   })
 }
+
+const heard_at_restart = """
+  run 2h
+  range 300
+  party camp
+    radio ana budget 100% on 0s
+    radio cook budget 100% on 0s
+    at 0s 0 0
+  restart cook at 1h
+  listen cook at 1h for 1s
+  listen ana at 59m for 2m
+  """
+
+const heard_at_restart_report = """
+  LOG
+  time     radio  event  in fact
+  0:00:00  cook   on     -
+  0:00:00  ana    here   in range
+  1:00:00  cook   off    -
+  1:00:00  cook   on     -
+  1:00:00  ana    here   in range
+
+  ROLL
+  time     radio  party  status  last heard  overdue
+  2:00:00  ana    camp   here    1:59:59     -
+
+  ALARMS
+  alarm    raised  false
+  lost          0      0
+  overdue       0      0
+
+  """
+
+test "the watch's restart is logged above a hearing at the same instant" with scenarios {
+  with_tool(() => {
+    expect run_command("--watch cook", input: heard_at_restart)
+      == CommandResult { stdout: heard_at_restart_report }
+  })
+}
+
+const heard_at_switch_on = """
+  run 1m
+  range 300
+  party camp
+    radio ben budget 100% on 0s
+    radio cook budget 100% on 10s
+    radio ana budget 100% on 0s
+    at 0s 0 0
+  listen ana at 9s for 2s
+  listen ben at 9s for 2s
+  listen cook at 10s for 1s
+  roll at 10s
+  """
+
+const heard_at_switch_on_report = """
+  LOG
+  time     radio  event  in fact
+  0:00:10  cook   on     -
+  0:00:10  ben    here   in range
+  0:00:10  ana    here   in range
+
+  ROLL
+  time     radio  party  status  last heard  overdue
+  0:00:10  ben    camp   here    0:00:10     -
+  0:00:10  ana    camp   here    0:00:10     -
+  0:01:00  ben    camp   here    0:00:59     -
+  0:01:00  ana    camp   here    0:00:59     -
+
+  ALARMS
+  alarm    raised  false
+  lost          0      0
+  overdue       0      0
+
+  """
+
+test "the watch's own row comes first, and the others keep the order of radios" with scenarios {
+  with_tool(() => {
+    expect run_command("--watch cook", input: heard_at_switch_on)
+      == CommandResult { stdout: heard_at_switch_on_report }
+  })
+}
