@@ -18,7 +18,7 @@
 6. The same scenario and seed always give the same report.
 7. A radio is `here` exactly when the watch itself has heard it within the silence, since starting.
    No introduction makes it here, or ends its being overdue.
-8. The log and the roll always agree on who's here and who's overdue.
+8. LOG, read from the top as it's printed, agrees with every roll on who's here and who's overdue.
 9. Watching changes nothing that any radio does, and the `silence`, `roll` and `due` lines change no
    report but the watch's.
 10. Without a `listen` line, listening changes nothing in any report.
@@ -64,7 +64,6 @@
 - Where times of loss overlap, the one that's listed last applies. Overlapping restarts merge, and a
   `restart` has to come below its radio's line.
 - Times go up to 100 years, which keeps the arithmetic exact.
-- LOG lists different radios' events at one instant in the order of radios, whatever their kinds.
 - A radio that's heard at the very instant that its silence would run out stays here, with no event.
 - A silence that runs out exactly at the run's end is logged, since the last roll shows it. A restart
   at that instant is outside the run.

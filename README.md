@@ -139,8 +139,9 @@ across the watch's restarts.
 | ROLL | Every other radio at each roll. `last heard` is when the watch itself last heard it since starting. |
 | ALARMS | The `lost` and `overdue` events. Those for a radio that was in range are false. |
 
-Rows go by exact time, and then by the scenario's order of radios. At one instant the watch goes off
-or on first, and then come hearings, silences running out, due times and the roll. The report is laid
+At one instant the watch goes off or on first, and then come hearings, silences running out, due times
+and the roll. Rows go by exact time. Of those at one instant, the watch's own `off` and `on` come
+first, and the others are in the scenario's order of radios, whatever their kinds. The report is laid
 out in memory, at about 500 bytes a row, so a silence far shorter than the time between hearings
 can take gigabytes.
 
@@ -205,11 +206,11 @@ restarts that are passed to it.
   exactly when its silence has run out, and at that very microsecond. Judging leaves it overdue exactly
   when it isn't here, and only a hearing ends that. News from others changes neither who's here nor
   who's overdue. Each answer in the roll agrees on both with that radio's events so far, taken in the
-  order that they happened. LOG can print those at one instant in another order.
+  order that they happened.
 - Only tested: passing those things to the record, in order, what the watch's clock shows, when
   judging is put off, `nearby`, `gone` and `unknown`, `in fact`, merging the radios' logs, counting
   alarms, and that watching changes nothing that any radio does. Generated runs are compared with a
-  plain model, src/watch_model.tests.
+  plain model, src/watch_model.tests, and their printed LOG is replayed against every roll.
 
 **Repeating a run**
 - Checked by the compiler: parsing a scenario, running it and laying out the report use no real clock,

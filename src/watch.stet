@@ -17,7 +17,7 @@ pub table Truth | title: Str {
 pub data LogRow { time: Duration, radio: RadioId, event: Event, truth: Truth? }
 pub data RollRow { time: Duration, radio: RadioId, answer: Answer }
 
-// Both lists go by time, and then by radio.
+// Both lists go by time, and then by radio, with the watch itself first.
 pub data RollCall { log: List<LogRow>, roll: List<RollRow> }
 
 // What the watch does at a time that's known beforehand.
@@ -122,6 +122,6 @@ pub fn Watch.finish(take self, truth_of: fn(RadioId, Duration) -> Truth) -> Roll
   }
 
   // The sort is stable, so one radio's events at one instant stay in the order they happened.
-  log.sort_by(row => (row.time, row.radio))
+  log.sort_by(row => (row.time, row.radio != @id, row.radio))
   RollCall { log, roll: @roll }
 }

@@ -29,11 +29,12 @@ type Model {
 pub fn roll_call(plan: Scenario, history: History) -> RollCall {
   var model = Model { plan, history }
   for count in 0..=plan.length / tick { model.step(tick * count) }
-  RollCall { log: model.log.sorted_by(row => (row.time, row.radio)), roll: model.roll }
+  RollCall { log: model.log, roll: model.roll }
 }
 
 fn Model.step(edit self, now: Duration) {
   @switch(now)
+  after_own_rows = @log.size
   @listen(now)
   for id in @here.keys() {
     if @status(id, now) != :here {
@@ -47,6 +48,7 @@ fn Model.step(edit self, now: Duration) {
   }
 
   if @started is not none and @reading(now) >= @plan.silence and now < @plan.length { @judge(now) }
+  @log[after_own_rows..].sort_by(row => row.radio)
   if now == @plan.length or @plan.rolls.has(now) { @take_roll(now) }
 }
 
