@@ -1149,3 +1149,55 @@ test "LOG, read from the top as it's printed, agrees with every roll" (
     }
   })
 }
+
+fn logged_loss() -> Text {
+  var text = "run 2h\nrange 300\nparty camp\nat 0s 0 0\nloss 100%\n"
+  text += "radio cook budget 1% on 0s\nradio ana budget 1% on 1s\n"
+  for minute in reverse 20..100 { text += "loss 0% from {minute}m to {minute + 1}m\n" }
+  text += "loss 0% from 45m to 50m\nloss 100% from 40m to 80m\n"
+  text + "loss 0% from 60m to 72m\nloss 100% from 65m to 66m\n"
+}
+
+const logged_loss_report = """
+  DISCOVERY
+  parties      encounters  found  missed  waiting  over bound    median       90%   longest
+  within camp           1      1       0        0           1  1462.32s  1462.32s  1462.32s
+
+  FOUND BY
+  means         encounters
+  primes                 1
+  introduction           0
+  check-in               0
+  chance                 0
+
+  APPOINTMENTS
+  outcome                   introductions  check-ins
+  kept                                  0         16
+  missed: out of range                  0          0
+  missed: packet lost                   0         30
+  missed: off or restarted              0          0
+  missed: clock drift                   0          0
+  missed: over budget                   0          0
+
+  ENERGY
+  radio  party   primes  budget   awake  prime slots  extra slots  joules
+  cook   camp   251,257   1.00%  0.795%         5658           65   3.648
+  ana    camp   251,257   1.00%  0.796%         5658           70   3.651
+
+  ENCOUNTERS
+  radio  radio  outcome     from       to     delay    bound
+  cook   ana    primes   0:00:01  2:00:00  1462.32s  645.07s
+
+  NEIGHBORS
+  radio  heard directly  only introduced
+  cook   ana             -
+  ana    cook            -
+
+  """
+
+test "loss may be given in any order, and the line that's listed last applies" with scenarios {
+  with_tool(() => {
+    expect run_command("--details", input: logged_loss())
+      == CommandResult { stdout: logged_loss_report }
+  })
+}
