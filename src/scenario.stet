@@ -1,4 +1,5 @@
 // What happens in a run: who carries which radio, where they walk, and what goes wrong.
+import cost
 import ./movement { Route, Span }
 import ./schedule { Budget }
 
@@ -41,6 +42,9 @@ pub data Listen { line: Int, during: Span }
 
 // Where storms overlap, the one that's listed last applies.
 pub fn Scenario.loss_at(self, time: Duration) -> Loss {
+  // This is asked for every packet, so it has to be quick however many storms there are.
+  claim cost.steps() <= 200
+
   @storms.last_where(storm => storm.during.has(time))?.loss else @loss
 }
 

@@ -109,3 +109,21 @@ test "damaged text is read or refused, without a panic" (position: u16, new_byte
   if new_byte is some(byte) { input[index] = byte } else { input.truncate(index) }
   _ = parse(input.utf8_lossy()) catch _ { return }
 }
+
+type Second = Int where 0 <= it < 12
+
+test "the loss at any time is that of the last line that covers it" (lines: [(Second, Second)]) {
+  storms = lines.map(((at, more)) => Span { from: 1s * at, to: 1s * (at + 1 + more) })
+  var text = "run 1m\nrange 0\n"
+  for index, storm in storms {
+    text += "loss {index % 100}% from {storm.from} to {storm.to}\n"
+  }
+
+  plan = parse(text + "loss 100%")
+  for second in 0..25 {
+    for time in [1s * second, 1s * (second + 1) - 1us] {
+      last = storms.find_last_where(storm => storm.from <= time < storm.to)
+      expect plan.loss_at(time) == 100 * (last.map(index => index % 100) else 100)
+    }
+  }
+}

@@ -27,3 +27,19 @@ camp() {
 { camp 90; echo 'loss 10%'; } | run_short
 { camp 90; seq 129600 | awk '{ print "loss 10% from " $1 - 1 "m to " $1 "m" }'; } |
   expect_same "a season's loss, minute by minute"
+
+# Ten days' loss in 172,800 lines of $1%. Line n, from 0, runs from second $2 to second $3.
+losses() {
+  awk "BEGIN { for (n = 0; n < 172800; n++) print \"loss $1% from \" ($2) \"s to \" ($3) \"s\" }"
+}
+
+{ camp 10; echo 'loss 10%'; } | run_short
+{ camp 10; losses 10 '863995 - 5 * n' '864000 - 5 * n'; } | expect_same "loss in reverse"
+{ camp 10; losses 10 'n * 7919 % 172800 * 5' 'n * 7919 % 172800 * 5 + 5'; } |
+  expect_same "loss in no order"
+{ camp 10; losses 10 '5 * n' '5 * n + 86400'; } | expect_same "loss with long overlaps"
+{ camp 10; losses 10 '2 * n' '864000 - 2 * n'; } | expect_same "loss with each line inside the last"
+{ camp 10; losses 90 0 '5 * n + 5'; losses 10 '5 * n' '5 * n + 5'; } |
+  expect_same "loss that later lines replace"
+{ camp 10; echo 'loss 10%'; losses 90 '864000 + n' '864001 + n'; } |
+  expect_same "loss after the run's end"
