@@ -212,6 +212,11 @@ restarts that are passed to it.
   alarms, and that watching changes nothing that any radio does. Generated runs are compared with a
   plain model, src/watch_model.tests, and their printed LOG is replayed against every roll.
 
+**Long records**
+- Proved: looking up the loss for a packet takes at most 200 steps, as Stet counts them, however many
+  `loss` lines there are.
+- Only tested: that it finds the right line, and the time that a whole run takes.
+
 **Repeating a run**
 - Checked by the compiler: parsing a scenario, running it and laying out the report use no real clock,
   random source or file. That two runs give the same report is tested too.

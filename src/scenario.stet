@@ -15,7 +15,7 @@ pub data Scenario {
   range: Size,  // in meters
   seed: Int,
   loss: Loss,
-  storms: List<Storm>,
+  storms: Weather,
   parties: List<Party>,
   radios: List<Setup>,  // a radio's id is its place in this list
   silence: Duration,    // how long the watch goes without hearing a radio before it's lost
@@ -24,6 +24,11 @@ pub data Scenario {
 }
 
 pub data Storm { during: Span, loss: Loss }
+
+// Storms that are in order, and don't overlap.
+pub type Weather = List<Storm>
+  where every i in 1..it.size { it[i - 1].during.to <= it[i].during.from }
+
 pub data Party { name: Text, route: Route }
 pub data Due { party: Size, at: Duration }
 
@@ -41,11 +46,39 @@ pub data Restart { at: Duration, downtime: Duration }
 pub data Listen { line: Int, during: Span }
 
 // Where storms overlap, the one that's listed last applies.
+pub fn weather(listed: [Storm]) -> Weather {
+  var edges = listed.map(storm => storm.during.from) + listed.map(storm => storm.during.to)
+  edges.sort()
+  edges.dedup()
+
+  // These hold places in `listed`. The next storm to begin is the last of those to come.
+  var to_come = List.filled_by(listed.size, i => i).sorted_by(i => listed[i].during.from).reversed()
+  var begun = Heap<Int>(), storms = List<Storm>()
+  for edge in 1..edges.size {
+    during = Span { from: edges[edge - 1], to: edges[edge] }
+    while to_come.last() is some(next) and listed[next].during.from == during.from {
+      begun.push(next, is_listed_later)
+      to_come.pop()
+    }
+
+    while begun.peek() is some(top) and listed[top].during.to <= during.from {
+      begun.pop(is_listed_later)
+    }
+
+    if begun.peek() is some(top) { storms.push(Storm { during, loss: listed[top].loss }) }
+  }
+
+  storms
+}
+
+fn is_listed_later(a: Int, b: Int) -> Bool { a > b }
+
 pub fn Scenario.loss_at(self, time: Duration) -> Loss {
   // This is asked for every packet, so it has to be quick however many storms there are.
   claim cost.steps() <= 200
 
-  @storms.last_where(storm => storm.during.has(time))?.loss else @loss
+  next = @storms.get(@storms.partition_point(storm => storm.during.to <= time))
+  if next is some(storm) and storm.during.has(time) { storm.loss } else { @loss }
 }
 
 pub fn Scenario.route_of(self, radio: Size) -> read Route { @parties[@radios[radio].party].route }

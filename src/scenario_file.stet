@@ -88,7 +88,7 @@ fn Draft.finish(self) -> Scenario {
     range,
     seed: @seed else 1,
     loss: @loss else 0,
-    storms: @storms,
+    storms: scenario.weather(@storms),
     parties,
     radios: @radios,
     silence: @silence else default_silence,
