@@ -43,3 +43,17 @@ losses() {
   expect_same "loss that later lines replace"
 { camp 10; echo 'loss 10%'; losses 90 '864000 + n' '864001 + n'; } |
   expect_same "loss after the run's end"
+
+# A day of 100 walkers, 200 m apart on a trail, with a position every $1 seconds.
+walkers() {
+  awk -v step="$1" 'BEGIN {
+    print "run 24h\nrange 300"
+    for (p = 0; p < 100; p++) {
+      print "party p" p "\nradio r" p " budget 1%"
+      for (t = 0; t <= 86400; t += step) print "at " t "s", 200 * p + t, 0
+    }
+  }'
+}
+
+walkers 86400 | run_short
+walkers 1 | expect_same "walkers with a position each second"
