@@ -1,3 +1,5 @@
+import random
+
 fn route(stops: [(Duration, F64, F64)]) -> Route {
   stops.map(((time, x, y)) => Waypoint { time, place: Point { x, y } })
 }
@@ -146,4 +148,55 @@ test "common keeps the times that are in both lists, and doesn't join spans that
   lives = [Span { from: 1s, to: 4s }, Span { from: 4s, to: 9s }]
   expect common(lives, [Span { from: 0s, to: 1s }, Span { from: 3s, to: 6s }])
     == [Span { from: 3s, to: 4s }, Span { from: 4s, to: 6s }]
+}
+
+// A plain model, which looks at every leg between two turns of either party.
+fn leg_by_leg(a: Route, b: Route, range: F64, end: Duration) -> List<Span> {
+  var turns = (a.map(stop => stop.time) + b.map(stop => stop.time)).filter(time => time < end)
+  turns.extend([0s, end])
+  turns.sort()
+  turns.dedup()
+
+  var spans = List<Span>()
+  for i in 1..turns.size {
+    leg = Span { from: turns[i - 1], to: turns[i] }
+    start_gap = position(a, leg.from).minus(position(b, leg.from))
+    end_gap = position(a, leg.to).minus(position(b, leg.to))
+    near = part_in_range(leg, start_gap, end_gap, range) else continue
+    if edit spans.last() is some(last) and last.to == near.from {
+      last.to = near.to
+    } else {
+      spans.push(near)
+    }
+  }
+
+  spans
+}
+
+// Up to 300 waypoints near `origin`. The party creeps or stands still, and now and then darts off
+// for a single waypoint.
+fn recorded_track(edit rng: random.Rng, origin: F64) -> Route {
+  var time = 1s * rng.below(50), x = rng.below(12), y = rng.below(3), stops = List<Waypoint>()
+  pace = rng.below(3)
+  for _ in 0..=rng.below(300) {
+    (dx, dy) = if rng.below(30) == 0 { (rng.below(61) - 30, rng.below(61) - 30) } else { (0, 0) }
+    stops.push(Waypoint { time, place: Point { x: origin + F64(x + dx), y: F64(y + dy) - origin } })
+    time += [1us, 1s, 1s, 3s][rng.below(4)]
+    x += pace * (rng.below(3) - 1)
+    y += pace * (rng.below(3) - 1)
+  }
+
+  stops
+}
+
+test "long tracks lose and move no encounter, to the microsecond" (seed: u32) {
+  var rng = random.new(seed)
+  for origin in [0.0, 5e6, 1e16] {
+    (a, b) = (recorded_track(edit rng, origin), recorded_track(edit rng, origin))
+    end = 1s + 1s * rng.below(500)
+    for meters in 0..12 {
+      range = F64(meters)
+      expect times_in_range(a, b, range, end) == leg_by_leg(a, b, range, end)
+    }
+  }
 }

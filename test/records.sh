@@ -57,3 +57,28 @@ walkers() {
 
 walkers 86400 | run_short
 walkers 1 | expect_same "walkers with a position each second"
+
+# A day of 200 parties that start up to $2 m apart, and each pick a new speed and heading every ten
+# minutes. They have a position every $1 seconds, and their loggers aren't in step.
+wanderers() {
+  awk -v step="$1" -v side="$2" '
+    function below(n) { state = state * 16807 % 2147483647; return state % n }
+    BEGIN {
+      state = 1
+      print "run 24h\nrange 300"
+      for (p = 0; p < 200; p++) {
+        print "party p" p "\nradio r" p " budget 0.3%"
+        x = below(side); y = below(side)
+        for (t = 0; t <= 86400; t += step) {
+          print "at " t + p % 10 "s", x, y
+          if (t % 600 == 0) { dx = below(3) - 1; dy = below(3) - 1 }
+          x += dx * step; y += dy * step
+        }
+      }
+    }'
+}
+
+for side in 1000 50000; do
+  wanderers 600 $side | run_short
+  wanderers 10 $side | expect_same "wanderers that start within $side m"
+done
