@@ -1,6 +1,6 @@
 // The simulator's record of when each pair of radios could have met, and when they did.
 import ./directory { RadioId }
-import ./movement { Span }
+import ./movement { Span, Track }
 import ./scenario { Scenario }
 
 // Why two radios were awake together. With `chance`, one was waiting for somebody else, and neither
@@ -51,12 +51,14 @@ pub type Links { rows: List<List<Link>> }
 
 // `lives` has the spans in which each radio runs.
 pub fn Links.new(plan: Scenario, lives: [List<Span>]) -> Links {
-  in_range = plan.parties.map(a => {
-    plan.parties.map(b => movement.times_in_range(a.route, b.route, F64(plan.range), plan.length))
-  })
+  tracks = plan.parties.map(party => Track(party.route))
+  in_range = List.filled_by(tracks.size, high => List.filled_by(high + 1, low => {
+    tracks[low].times_in_range(tracks[high], F64(plan.range), plan.length)
+  }))
 
   rows = List.filled_by(plan.radios.size, high => List.filled_by(high, low => {
-    near = in_range[plan.radios[low].party][plan.radios[high].party]
+    (a, b) = (plan.radios[low].party, plan.radios[high].party)
+    near = in_range[max(a, b)][min(a, b)]
     spans = movement.common(near, movement.common(lives[low], lives[high]))
     Link { encounters: spans.map(during => Encounter { low, high, during }) }
   }))

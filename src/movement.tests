@@ -4,6 +4,10 @@ fn route(stops: [(Duration, F64, F64)]) -> Route {
   stops.map(((time, x, y)) => Waypoint { time, place: Point { x, y } })
 }
 
+fn times_in_range(a: Route, b: Route, range: F64, end: Duration) -> List<Span> {
+  Track(a).times_in_range(Track(b), range, end)
+}
+
 fn camp() -> Route { route([(0s, 0.0, 0.0)]) }
 
 test "a party that walks past the camp is in range along a chord" {
