@@ -1,4 +1,5 @@
 // The simulator's record of when each pair of radios could have met, and when they did.
+import ./crystal
 import ./directory { RadioId }
 import ./movement { Span, Track }
 import ./scenario { Scenario }
@@ -35,7 +36,21 @@ pub fn Encounter.record(edit self, listener: RadioId, time: Duration, means: Mea
   }
 }
 
-pub data Link { encounters: List<Encounter>, last_loss: Duration? = none }
+pub type Link {
+  encounters: List<Encounter>,
+  pub last_loss: Duration? = none,
+  apart: Span? = none,  // the gap between encounters that was last asked about
+}
+
+// Whether the two are in an encounter. This is asked of every two radios that are awake together.
+// Most of those are far apart, so remembering the gap saves nearly every search.
+pub fn Link.is_open_at(edit self, time: Duration) -> Bool {
+  if @apart is some(gap) and gap.has(time) { return false }
+  next = @encounters.get(@encounters.partition_point(encounter => encounter.during.to <= time))
+  opens = next?.during.from else crystal.longest_run
+  if time < opens { @apart = Span { from: time, to: opens } }
+  opens <= time
+}
 
 pub fn Link.encounter_at(self, time: Duration) -> edit Encounter? {
   index = @encounters.partition_point(encounter => encounter.during.to <= time)

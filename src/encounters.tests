@@ -61,7 +61,7 @@ test "two radios are in an encounter exactly when both are on and in range" (wal
   }
 
   plan = scenario_file.parse(text)
-  links = Links(plan, List.filled_by(3, id => plan.radios[id].lives(1s * walkers[id].on, 20s)))
+  var links = Links(plan, List.filled_by(3, id => plan.radios[id].lives(1s * walkers[id].on, 20s)))
   listed = links.encounters()
   for (low, high) in [(0, 1), (0, 2), (1, 2)] {
     (a, b) = (walkers[low], walkers[high])
@@ -70,6 +70,7 @@ test "two radios are in an encounter exactly when both are on and in range" (wal
       if beyond == 0 { continue }  // The instant at which they part belongs to no encounter.
       can_meet = beyond < 0 and a.is_on_at(ms) and b.is_on_at(ms)
       expect (links.between(low, high).encounter_at(1ms * ms) is not none) == can_meet
+      expect links.between(low, high).is_open_at(1ms * ms) == can_meet
       expect listed.count(one => (one.low, one.high) == (low, high) and one.during.has(1ms * ms))
         == if can_meet { 1 } else { 0 }
     }
