@@ -1,10 +1,7 @@
 # Notes
 
 ## Open questions about the spec
-- **May listening take a radio over its budget?** The ticket has it awake in every slot of a `listen`
-  line, and doesn't mention the budget. Rule 2 is taken to outrank that, so the radio sleeps through
-  just the slots that its budget can't pay for. A 1% radio saves up under 8 s of listening an hour.
-  While a longer one lasts it has nothing left for appointments, which are missed as over budget.
+None.
 
 ## Rules that must always hold
 1. Without loss or drift, two radios that stay in range meet within the bound calculated from their

@@ -16,6 +16,10 @@ The exit code is 1 for a mistake in the scenario, 2 for a wrong option or a file
 and 3 if the report can't be written. A day with 50 radios on a 1% budget takes about five seconds.
 Twice as many radios in one place take about eight times as long.
 
+Long records of loss or movement add little to that. A day of 100 walkers with a position for each
+second takes about 3 s. A week of 200 wandering parties with a position for each minute takes 12 s
+to 30 s, depending on how often they meet, and nearly all of that goes on the radios' wakes.
+
 ## What each radio does
 - **It wakes on two primes.** Time is cut into 10 ms slots. The radio takes the first two consecutive
   primes that fit four fifths of its budget (251 and 257 for 1%), and wakes in every slot whose number
@@ -26,6 +30,10 @@ Twice as many radios in one place take about eight times as long.
   the last five minutes. The receiver books an extra wake for each new one's next prime slot.
 - **It checks in** two minutes after it last heard a radio. Every appointment is widened for clocks
   that are off by up to 50 ppm, and is paid for from the last fifth of the budget.
+- **It gives up** on a radio after four missed appointments in a row, and ignores introductions to it
+  for three minutes. A longer rest would slow finding a party that then walks in. But trying a
+  neighbor's neighbors that stay out of reach can take all of a radio's savings, and a quarter more
+  energy.
 - **It listens** when it's told to, by waking in every slot that its budget can pay for.
 - **A restart** wipes its clock, its savings and what it knew, apart from a count of restarts. That
   count tells others which schedule is the newer one.
@@ -215,7 +223,8 @@ restarts that are passed to it.
 **Long records**
 - Proved: looking up the loss for a packet takes at most 200 steps, as Stet counts them, however many
   `loss` lines there are.
-- Only tested: that it finds the right line, and the time that a whole run takes.
+- Only tested: that it finds the right line, that long tracks give exactly the encounters of a
+  leg-by-leg search, and the time that a whole run takes (test/records.sh).
 
 **Repeating a run**
 - Checked by the compiler: parsing a scenario, running it and laying out the report use no real clock,
