@@ -221,10 +221,8 @@ restarts that are passed to it.
   plain model, src/watch_model.tests, and their printed LOG is replayed against every roll.
 
 **Long records**
-- Proved: looking up the loss for a packet takes at most 200 steps, as Stet counts them, however many
-  `loss` lines there are.
-- Only tested: that it finds the right line, that long tracks give exactly the encounters of a
-  leg-by-leg search, and the time that a whole run takes (test/records.sh).
+- Only tested: that the right `loss` line applies, that long tracks give exactly the encounters of a
+  leg-by-leg search, and the time that such runs take (test/records.sh).
 
 **Repeating a run**
 - Checked by the compiler: parsing a scenario, running it and laying out the report use no real clock,

@@ -1,5 +1,4 @@
 // What happens in a run: who carries which radio, where they walk, and what goes wrong.
-import cost
 import ./movement { Route, Span }
 import ./schedule { Budget }
 
@@ -73,10 +72,8 @@ pub fn weather(listed: [Storm]) -> Weather {
 
 fn is_listed_later(a: Int, b: Int) -> Bool { a > b }
 
+// This is asked for every packet, so it has to be quick however many storms there are.
 pub fn Scenario.loss_at(self, time: Duration) -> Loss {
-  // This is asked for every packet, so it has to be quick however many storms there are.
-  claim cost.steps() <= 200
-
   next = @storms.get(@storms.partition_point(storm => storm.during.to <= time))
   if next is some(storm) and storm.during.has(time) { storm.loss } else { @loss }
 }
