@@ -645,7 +645,7 @@ test "listening is counted in the radio's own slots, each of them once" with sce
   })
 }
 
-const listen_cut_short = """
+const listen_over_restart = """
   run 2h
   range 300
   party camp
@@ -656,7 +656,7 @@ const listen_cut_short = """
   listen cook at 1h2s for 5s
   """
 
-const listen_cut_short_report = """
+const listen_over_restart_report = """
   DISCOVERY
   none
 
@@ -686,8 +686,8 @@ const listen_cut_short_report = """
 test "a restart ends the listening, and a line that finds the radio off does nothing"
     with scenarios {
   with_tool(() => {
-    expect run_command("", input: listen_cut_short) == CommandResult {
-      stdout: listen_cut_short_report,
+    expect run_command("", input: listen_over_restart) == CommandResult {
+      stdout: listen_over_restart_report,
       stderr: "radios: line 8: listening skipped: cook is off\n",
     }
   })

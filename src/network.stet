@@ -96,22 +96,18 @@ type Network {
   events: Heap<Event> = Heap(),
   awake: List<RadioId> = [],
   appointments: Map<(Purpose, Fate), Int> = Map(),
-  watch: Watch? = none,
+  watch: Watch?,
 }
 
 // It can't read a real clock or draw a real random number, so the same plan gives the same results.
 pub fn run(plan: Scenario, introductions: Bool = true, watched: RadioId? = none) -> Results
     uses nothing {
-  var network = Network(plan, introductions)
-  if watched is some(id) { network.watch = Watch(plan, id, network.stations[id].lives) }
-  while network.events.pop(comes_first) is some(event) {
-    if event.begins { network.begin_slot(event) } else { network.end_slot(event) }
-  }
-
-  Results { ..network.results(), roll_call: network.finish_watch() }
+  var network = Network(plan, introductions, watched)
+  while network.step() is not none {}
+  network.finish()
 }
 
-fn Network.new(plan: Scenario, carries_introductions: Bool) -> Network {
+fn Network.new(plan: Scenario, carries_introductions: Bool, watched: RadioId? = none) -> Network {
   var switches = random.stream(plan.seed, 0), stations = List<Station>()
   for id, setup in plan.radios {
     drawn = switches.below(switch_on_period.micros()) * 1us
@@ -123,12 +119,20 @@ fn Network.new(plan: Scenario, carries_introductions: Bool) -> Network {
 
   links = Links(plan, stations.map(station => station.lives))
   losses = random.stream(plan.seed, 1)
-  var network = Network { plan, carries_introductions, stations, links, losses }
+  watch = watched.map(id => Watch(plan, id, stations[id].lives))
+  var network = Network { plan, carries_introductions, stations, links, losses, watch }
   for id in 0..plan.radios.size {
     if not network.stations[id].lives.is_empty() { network.sleep(id) }
   }
 
   network
+}
+
+// Begins or ends the next slot of any radio, and returns which. It's none once the run is over.
+fn Network.step(edit self) -> Event? {
+  event = try @events.pop(comes_first)
+  if event.begins { @begin_slot(event) } else { @end_slot(event) }
+  event
 }
 
 // Lets a radio sleep until it next has something to do, restarting it if its life ends first.
@@ -264,7 +268,8 @@ fn Network.truth(self, watched: RadioId, id: RadioId, time: Duration) -> Truth {
   }
 }
 
-fn Network.results(self) -> Results {
+// Collects the results, once there's no step left.
+fn Network.finish(take self) -> Results {
   radios = @stations.map(station => {
     is_on = station.lives.last()?.to == @plan.length
     RadioResult {
@@ -276,7 +281,14 @@ fn Network.results(self) -> Results {
 
   var warnings = @stations.flat_map(station => station.audit.warnings())
   warnings.sort_by(warning => warning.line)
-  Results { radios, encounters: @links.encounters(), appointments: @appointments, warnings }
+  roll_call = @finish_watch()
+  Results {
+    radios,
+    encounters: @links.encounters(),
+    appointments: @appointments,
+    warnings,
+    roll_call,
+  }
 }
 
 pub fn Results.count(self, purpose: Purpose, fate: Fate) -> Int {

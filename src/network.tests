@@ -185,8 +185,7 @@ test "an appointment that the visitor's own restart cuts short is neither kept n
     """)
 
   var network = Network(plan, carries_introductions: true)
-  while network.events.pop(comes_first) is some(event) {
-    if event.begins { network.begin_slot(event) } else { network.end_slot(event) }
+  while network.step() is some(event) {
     if network.appointments.is_empty() { continue }
     for edit setup in plan.radios {
       setup.restarts = [scenario.Restart { at: event.time - 1ms, downtime: 0s }]
@@ -344,7 +343,7 @@ test "news that has gone round a busy camp still leads to the radio that it's ab
     text += "radio mast{id} budget 100% drift -50 on {240s + 7ms * id}\n"
   }
 
-  results = run_watched(scenario_file.parse(text))
+  results = run_checking_wakes(scenario_file.parse(text))
   expect results.total(:drifted) == 0 and results.has_heard(1, 0)
 }
 
@@ -485,18 +484,12 @@ fn is_awake_at(ms: Int) -> Bool { (ms / 10 + 1) % 11 == 0 or (ms / 10 + 1) % 13 
 
 // Steps through a run, and checks the rules at every wake, since a total at the end could hide a
 // burst. It keeps its own count of what each radio spends, and the results have to agree.
-fn run_watched(plan: Scenario) -> Results {
+fn run_checking_wakes(plan: Scenario) -> Results {
   var network = Network(plan, carries_introductions: true)
   var spent = List.filled(plan.radios.size, Usage {})
   var last_heard_at = Map<(RadioId, Size, RadioId), Duration>()
-  while network.events.pop(comes_first) is some(event) {
-    if not event.begins {
-      network.end_slot(event)
-      continue
-    }
-
-    network.begin_slot(event)
-    if not network.awake.has(event.id) { continue }
+  while network.step() is some(event) {
+    if not (event.begins and network.awake.has(event.id)) { continue }
     expect_wake_within_budget(network.stations[event.id], event, edit spent[event.id])
     if network.awake.size == 1 { continue }
 
@@ -512,11 +505,9 @@ fn run_watched(plan: Scenario) -> Results {
     }
   }
 
-  results = network.results()
-  for id, station in network.stations {
-    expect results.radios[id].usage == Usage { ..spent[id], on: station.time_on_by(plan.length) }
-  }
-
+  for id, station in network.stations { spent[id].on = station.time_on_by(plan.length) }
+  results = network.finish()
+  expect results.radios.map(one => one.usage) == spent
   results
 }
 
@@ -567,7 +558,7 @@ fn crowd(budget: Str, loss: Str, drift: Int) -> Scenario {
 test "a crowd on a small budget keeps the rules at every wake" {
   set_time_limit(120s)
   (loss, drift) = each(("0%", 0), ("0%", 50), ("30%", 50))
-  results = run_watched(crowd(each("0.1%", "0.3%"), loss, drift))
+  results = run_checking_wakes(crowd(each("0.1%", "0.3%"), loss, drift))
   expect results.total(:drifted) == 0
   if drift == 0 { expect_all_within_bound(results) }
 
@@ -581,7 +572,7 @@ test "a generated expedition keeps the rules at every wake" (
   expedition: Expedition,
   loss: scenario.Loss,
 ) {
-  _ = run_watched(expedition.plan(loss, drift_times: 1))
+  _ = run_checking_wakes(expedition.plan(loss, drift_times: 1))
 }
 
 test "a radio that restarts again and again stays within its budget" {
@@ -591,7 +582,7 @@ test "a radio that restarts again and again stays within its budget" {
   var text = "run {life * 100}\nrange 0\nparty camp\nat 0s 0 0\nradio ana budget {budget} on 0s\n"
   for id in 1..4 { text += "radio mast{id} budget 100% on {id * 7}ms\n" }
   for count in 1..100 { text += "restart ana at {life * count}\n" }
-  expect run_watched(scenario_file.parse(text)).radios[0].usage.prime_slots >= 100
+  expect run_checking_wakes(scenario_file.parse(text)).radios[0].usage.prime_slots >= 100
 }
 
 // Generated outings last two seconds, and everything in them is a multiple of 20 ms, so that events
@@ -643,8 +634,7 @@ fn Outing.plan(self, presses: [Press] = []) -> Scenario {
 // Runs a scenario with no watch, and notes what one radio knows as it goes.
 fn history_of(plan: Scenario, id: RadioId, introductions: Bool) -> watch_model.History {
   var network = Network(plan, introductions), known = Map<Duration, Directory>()
-  while network.events.pop(comes_first) is some(event) {
-    if event.begins { network.begin_slot(event) } else { network.end_slot(event) }
+  while network.step() is some(event) {
     if event.begins and network.awake.has(id) {
       expect event.time % watch_model.tick == 0s
       known[event.time] = network.stations[id].radio.directory
@@ -686,7 +676,7 @@ test "watching changes nothing that any radio does" (outing: Outing, id: Choice)
 // Ana, alone for ten minutes, with `ana` added to her line.
 fn usage_alone(ana: Str, extra: Str) -> Usage {
   text = "run 10m\nrange 0\nparty camp\nat 0s 0 0\nradio ana {ana}\n{extra}"
-  run_watched(scenario_file.parse(text)).radios[0].usage
+  run_checking_wakes(scenario_file.parse(text)).radios[0].usage
 }
 
 test "a radio listens in the slots that begin from the start until the length is up" {
@@ -771,7 +761,7 @@ test "radios that listen keep the rules at every wake" (
     plan.radios[index % 4].listens.push(scenario.Listen { line: index, during })
   }
 
-  results = run_watched(plan)
+  results = run_checking_wakes(plan)
   expect results.total(:drifted) == 0
   if loss is none { expect_all_within_bound(results) }
 }
@@ -782,8 +772,7 @@ pub data LifeRecord { during: Span, slots: List<SlotRecord> }
 // Steps through a run, and returns every slot of every life of each radio.
 pub fn record_slots(plan: Scenario, introductions: Bool) -> List<List<LifeRecord>> {
   var network = Network(plan, introductions), wakes = Set<(RadioId, Duration)>()
-  while network.events.pop(comes_first) is some(event) {
-    if event.begins { network.begin_slot(event) } else { network.end_slot(event) }
+  while network.step() is some(event) {
     if event.begins and network.awake.has(event.id) { wakes.add((event.id, event.time)) }
   }
 
