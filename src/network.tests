@@ -1,29 +1,9 @@
-import ./bound
 import ./diary { Appointment }
 import ./scenario_file
 import ./sighting { Sighting, Window }
+import ./tests/helpers { expect_all_within_bound, fates, has_heard, run_pair, run_text, total }
+import ./tests/samples
 import ./watch_model
-
-fn run_text(text: Str, introductions: Bool = true) -> Results {
-  run(scenario_file.parse(text), introductions)
-}
-
-// Ana and Ben at camp for an hour, with `ana` and `ben` added to their lines.
-fn run_pair(ana: Str = "", ben: Str = "", extra: Str = "") -> Results {
-  run_text("""
-    run 1h
-    range 100
-    party camp
-      at 0s 0 0
-      radio ana budget 1% on 0s {ana}
-      radio ben budget 1% on 1.003s {ben}
-    {extra}
-    """)
-}
-
-fn Results.total(self, fate: Fate) -> Int { Purpose.all.sum(purpose => @count(purpose, fate)) }
-
-fn Results.fates(self) -> List<Fate> { Fate.all.filter(fate => @total(fate) > 0) }
 
 test "two radios first meet in the first of their waking slots that overlap" {
   // Ben's slot n begins during Ana's slot n + 100, and ends during her slot n + 101.
@@ -38,13 +18,13 @@ test "two radios first meet in the first of their waking slots that overlap" {
 fn wakes(slot: Int) -> Bool { slot % 251 == 0 or slot % 257 == 0 }
 
 test "check-ins survive the worst drift that's allowed for, but not more" {
-  expect run_pair("drift 50", "drift -50").fates() == [:kept]
-  expect run_pair("drift 500", "drift -500").total(:drifted) > 0
+  expect fates(run_pair("drift 50", "drift -50")) == [:kept]
+  expect total(run_pair("drift 500", "drift -500"), :drifted) > 0
 }
 
 test "a restart costs some check-ins, and then the radios find each other again" {
   results = run_pair(extra: "restart ben at 30m for 5m")
-  expect results.fates() == [:kept, :restarted]
+  expect fates(results) == [:kept, :restarted]
   expect results.encounters.size == 2 and results.encounters.all(one => one.discovery is not none)
   expect results.radios[1].usage.on == 55m - 1.003s
   expect results.radios[0].directory?.entries.get(1)?.sighting.boot == 1
@@ -111,42 +91,20 @@ test "a check-in that completes a discovery gets the credit, even if the reply i
   expect results.encounters[0].discovery?.means == :check_in
 }
 
-// The mast introduces Ben to Ana, who wakes for him at 10.03 s. That's also when Cat first wakes.
 test "a visitor finds the radio that it woke for by introduction, and any other by chance" {
-  results = run_text("""
-    run 11s
-    range 0
-    party camp
-      at 0s 0 0
-      radio ana budget 10% on 8s
-      radio ben budget 1% on 0s
-      radio cat budget 1% on 7.53s
-      radio mast budget 100% on 0s
-    """)
-
+  results = run_text(samples.mast_camp)
   expect results.encounters.filter(one => one.low == 0).filter_map(one => one.discovery?.means)
     == [Means.introduction, :chance, :primes]
 }
 
-// The same camp. At 10.03 s only Ana is outside her prime slots.
+// At 10.03 s only Ana is outside her prime slots.
 test "listening takes the credit from chance alone, and only outside the listener's prime slots" {
   (name, at, means) = each(
     ("ana", 10.03s, Means.listening),
     ("ana", 10.04s, Means.chance),
     ("cat", 10.03s, Means.chance),
   )
-  results = run_text("""
-    run 11s
-    range 0
-    party camp
-      at 0s 0 0
-      radio ana budget 10% on 8s
-      radio ben budget 1% on 0s
-      radio cat budget 1% on 7.53s
-      radio mast budget 100% on 0s
-    listen {name} at {at} for 10ms
-    """)
-
+  results = run_text("{samples.mast_camp}\nlisten {name} at {at} for 10ms")
   expect results.encounters.filter(one => one.low == 0).filter_map(one => one.discovery?.means)
     == [Means.introduction, means, :primes]
 }
@@ -198,7 +156,7 @@ test "an appointment that the visitor's own restart cuts short is neither kept n
 }
 
 test "a storm loses check-ins, and nobody is found while every packet is lost" {
-  expect run_pair(extra: "loss 100% from 30m to 40m").fates() == [:kept, :packet_lost]
+  expect fates(run_pair(extra: "loss 100% from 30m to 40m")) == [:kept, :packet_lost]
   expect run_pair(extra: "loss 100%").encounters[0].discovery is none
 }
 
@@ -218,7 +176,7 @@ test "a broadcast and its reply are lost independently, each at the scenario's r
   for seed in 0..4_000 {
     plan.seed = seed
     results = run(plan)
-    (ben_heard, ana_heard) = (results.has_heard(1, 0), results.has_heard(0, 1))
+    (ben_heard, ana_heard) = (has_heard(results, 1, 0), has_heard(results, 0, 1))
     expect ana_heard or not ben_heard  // Only a call that's heard is answered.
 
     encounter = results.encounters[0]
@@ -233,10 +191,6 @@ test "a broadcast and its reply are lost independently, each at the scenario's r
   expect (replies_heard - 1_960).abs() <= 95
 }
 
-fn Results.has_heard(self, listener: RadioId, sender: RadioId) -> Bool {
-  @radios[listener].directory?.last_heard(sender) is not none
-}
-
 test "a radio that's off at the end has no directory" {
   results = run_pair(extra: "restart ana at 0s for 2h\nrestart ben at 59m for 1m")
   expect results.radios.all(one => one.directory is none) and results.encounters.is_empty()
@@ -244,20 +198,7 @@ test "a radio that's off at the end has no directory" {
 }
 
 test "radios at the two ends of a chain know of each other, and never hear each other" {
-  results = run_text("""
-    run 1h
-    range 100
-    party west
-      radio ana budget 2%
-      at 0s -90 0
-    party middle
-      radio ben budget 2%
-      at 0s 0 0
-    party east
-      radio cat budget 2%
-      at 0s 90 0
-    """)
-
+  results = run_text(samples.chain)
   expect results.radios[0].directory?.entries.get(2)?.standing == :introduced(1)
   expect results.radios[2].directory?.entries.get(0)?.standing == :introduced(1)
   expect results.count(:introduction, :out_of_range) > 0
@@ -326,11 +267,11 @@ fn run_quiet_camp(drift: Int, gap: Duration) -> Results {
 test "in a quiet camp, every visit that's paid for is kept until drift is out of tolerance" {
   gap = 10m + 1.237s * each(0..5)
   tolerable = run_quiet_camp(drift: 50, gap: gap)
-  expect tolerable.fates().filter(fate => fate != :unaffordable) == [:kept]
+  expect fates(tolerable).filter(fate => fate != :unaffordable) == [:kept]
   expect Purpose.all.all(purpose => tolerable.count(purpose, :kept) > 0)
 
   wild = run_quiet_camp(drift: 1_000, gap: gap)
-  expect wild.fates().filter(fate => fate is not :unaffordable | :kept) == [:drifted]
+  expect fates(wild).filter(fate => fate is not :unaffordable | :kept) == [:drifted]
   expect Purpose.all.all(purpose => wild.count(purpose, :drifted) > 0)
 }
 
@@ -344,7 +285,7 @@ test "news that has gone round a busy camp still leads to the radio that it's ab
   }
 
   results = run_checking_wakes(scenario_file.parse(text))
-  expect results.total(:drifted) == 0 and results.has_heard(1, 0)
+  expect total(results, :drifted) == 0 and has_heard(results, 1, 0)
 }
 
 test "introductions at least halve the time that a newcomer needs to find a camp" {
@@ -396,15 +337,6 @@ test "without loss or drift, radios in range meet within their bound" (expeditio
   expect_all_within_bound(results)
 }
 
-fn expect_all_within_bound(results: Results) {
-  for encounter in results.encounters {
-    limit =
-      bound.as_time(results.radios[encounter.low].schedule, results.radios[encounter.high].schedule)
-
-    expect (encounter.discovery?.delay else encounter.during.length() - 1us) < limit
-  }
-}
-
 test "no radio is awake for more than its budget" (expedition: Expedition, loss: scenario.Loss) {
   plan = expedition.plan(loss, drift_times: each(1, 1_000))
   for id, result in run(plan).radios {
@@ -413,7 +345,7 @@ test "no radio is awake for more than its budget" (expedition: Expedition, loss:
 }
 
 test "drift within tolerance misses no appointment" (expedition: Expedition, loss: scenario.Loss) {
-  expect run(expedition.plan(each(0, loss), drift_times: 1)).total(:drifted) == 0
+  expect total(run(expedition.plan(each(0, loss), drift_times: 1)), :drifted) == 0
 }
 
 // They part for a moment every five minutes, and then have to find each other again.
@@ -559,7 +491,7 @@ test "a crowd on a small budget keeps the rules at every wake" {
   set_time_limit(120s)
   (loss, drift) = each(("0%", 0), ("0%", 50), ("30%", 50))
   results = run_checking_wakes(crowd(each("0.1%", "0.3%"), loss, drift))
-  expect results.total(:drifted) == 0
+  expect total(results, :drifted) == 0
   if drift == 0 { expect_all_within_bound(results) }
 
   // The budget really was under strain, and still paid for both kinds of appointment.
@@ -762,7 +694,7 @@ test "radios that listen keep the rules at every wake" (
   }
 
   results = run_checking_wakes(plan)
-  expect results.total(:drifted) == 0
+  expect total(results, :drifted) == 0
   if loss is none { expect_all_within_bound(results) }
 }
 
