@@ -1,7 +1,9 @@
 // These tests run the real main on a simulated machine.
 import server/scenarios { CommandResult, run_command }
+import ./movement { Span }
 import ./network
 import ./scenario_file
+import ./tests/generated { Choice, Vigil }
 import ./tests/samples { base_camp, chain, lone_cook, small_camp, small_details, small_summary }
 
 fn with_tool(scene: fn()) {
@@ -864,59 +866,27 @@ test "going off and the run's end are no reason to warn, but being off is" with 
   })
 }
 
-// Generated vigils last ten seconds. Their times are at or near a whole second, so that they often
-// tie, and so that an error of one slot can show in a warning.
-data Instant { second: Int where 0 <= it < 10, nudge: Int where 0 <= it < 6 }
-
-fn Instant.time(self) -> Duration { 1s * @second + [0s, 1us, 10ms, 970ms, 990ms, 995ms][@nudge] }
-
-type Choice = Int where 0 <= it < 3
-
-data Sentry { budget: Choice, drift: Choice, on: Choice, restarts: [(Instant, Choice)?; 2] }
-data Order { radio: Choice, at: Instant, length: Int where 0 <= it < 6 }
-
-fn Order.end(self) -> Duration { @at.time() + [1us, 10ms, 30ms, 200ms, 1s, 1h][@length] }
-
-fn vigil(sentries: [Sentry]) -> Text {
-  var text = "run 10s\nrange 0\nparty camp\nat 0s 0 0\n"
-  for id, sentry in sentries {
-    (budget, drift) = ([22, 5, 100][sentry.budget], [0, 40, -500_000][sentry.drift])
-    text += "radio r{id} budget {budget}% drift {drift} on {sentry.on}s\n"
-    for restart in sentry.restarts {
-      (at, downtime) = restart else continue
-      text += "restart r{id} at {at.time()} for {downtime}s\n"
-    }
-  }
-
-  text
-}
-
-fn Order.expected_warning(self, lives: [network.LifeRecord]) -> Text? {
-  life = lives.first_where(life => life.during.has(@at.time()))
-    else return "listening skipped: r{@radio} is off"
-  slept =
-    try life.slots.first_where(slot => @at.time() <= slot.start < @end() and not slot.was_awake)
-  "listening cut short: r{@radio} ran out of budget at 0:00:0{slept.start.seconds()}"
+fn expected_warning(name: Str, line: Span, lives: [network.LifeRecord]) -> Text? {
+  life = lives.first_where(life => life.during.has(line.from))
+    else return "listening skipped: {name} is off"
+  slept = try life.slots.first_where(slot => line.has(slot.start) and not slot.was_awake)
+  "listening cut short: {name} ran out of budget at 0:00:0{slept.start.seconds()}"
 }
 
 test "a line gets a warning exactly when its radio was off, or slept through one of its slots" (
-  sentries: [Sentry; 3],
-  orders: [Order; 16],
+  vigil: Vigil,
   report: Choice,
   is_unaided: Bool,
 ) with scenarios {
-  var input = vigil(sentries)
-  first_line = input.lines().size + 1
-  for order in orders {
-    input += "listen r{order.radio} at {order.at.time()} for {order.end() - order.at.time()}\n"
-  }
-
+  input = vigil.text()
+  first_line = input.lines().size - vigil.presses.size + 1
   options = ["", "--details", "--watch r1"][report]
     + if is_unaided { " --no-introductions" } else { "" }
   lives = network.record_slots(scenario_file.parse(input), introductions: not is_unaided)
   var warnings = ""
-  for index, order in orders {
-    warning = order.expected_warning(lives[order.radio]) else continue
+  for index, press in vigil.presses {
+    warning =
+      expected_warning("r{press.radio}", vigil.span_of(press), lives[press.radio]) else continue
     warnings += "radios: line {first_line + index}: {warning}\n"
   }
 

@@ -1,6 +1,7 @@
 import ./diary { Appointment }
 import ./scenario_file
 import ./sighting { Sighting, Window }
+import ./tests/generated { Choice, Expedition, Outing, Press, QuickBudget, Second }
 import ./tests/helpers { expect_all_within_bound, fates, has_heard, run_pair, run_text, total }
 import ./tests/samples
 import ./watch_model
@@ -304,34 +305,6 @@ fn newcomer_wait(results: Results) -> Duration {
   delays.max() else panic("she reaches the camp")
 }
 
-// Generated expeditions last ten minutes, on a line that's a few ranges long. The budgets are high
-// enough for many bounds to pass in that time.
-type QuickBudget = Int where 100 <= it <= 2_000
-type Second = Int where 0 <= it <= 600
-type TolerableDrift = Int where -50 <= it <= 50
-
-data Walker {
-  budget: QuickBudget,
-  drift: TolerableDrift,
-  places: [u8; 3],
-  restart: (Second, Second)?,
-}
-
-data Expedition { walkers: [Walker; 4], seed: u16 }
-
-fn Expedition.plan(self, loss: scenario.Loss, drift_times: Int) -> Scenario {
-  var text = "run 10m\nrange 100\nseed {@seed}\n"
-  for id, walker in @walkers {
-    text += "party p{id}\nradio r{id} budget 1% drift {walker.drift * drift_times}\n"
-    for stop, x in walker.places { text += "at {stop * 5}m {x} 0\n" }
-    if walker.restart is some((at, downtime)) { text += "restart r{id} at {at}s for {downtime}s\n" }
-  }
-
-  var plan = Scenario { ..scenario_file.parse(text), loss }
-  for id, walker in @walkers { plan.radios[id].budget = walker.budget }
-  plan
-}
-
 test "without loss or drift, radios in range meet within their bound" (expedition: Expedition) {
   results = run(expedition.plan(loss: 0, drift_times: 0), introductions: each(true, false))
   expect_all_within_bound(results)
@@ -517,52 +490,6 @@ test "a radio that restarts again and again stays within its budget" {
   expect run_checking_wakes(scenario_file.parse(text)).radios[0].usage.prime_slots >= 100
 }
 
-// Generated outings last two seconds, and everything in them is a multiple of 20 ms, so that events
-// often fall at the same instant. The drifts keep every slot on one of the model's ticks.
-type Beat = Int where 0 <= it < 100
-type Choice = Int where 0 <= it < 3
-
-data Carrier { budget: Choice, drift: Choice, on: Choice, restarts: [(Beat, Choice)?; 2] }
-
-data Outing {
-  carriers: [Carrier; 4],  // the first and the last are in one party
-  places: [[Choice; 3]; 3],
-  silence: Int where 1 <= it <= 40,
-  loss: Choice,
-  rolls: [Beat; 6],
-  dues: [(Choice, Beat); 4],
-  seed: u16,
-}
-
-// A `listen` line. It often begins just as a radio is switched on.
-data Press { radio: Int where 0 <= it < 4, at: Beat?, length: Int where 1 <= it <= 200 }
-
-fn Outing.plan(self, presses: [Press] = []) -> Scenario {
-  var text = "run 2s\nrange 100\nseed {@seed}\nloss {30 * @loss}%\nsilence {10ms * @silence}\n"
-  for party, places in @places {
-    text += "party p{party}\n"
-    for stop, place in places { text += "at {stop}s {80 * ((party + place) % 3)} 0\n" }
-    for id, carrier in @carriers {
-      if id % 3 != party { continue }
-      (budget, drift) = ([100, 50, 22][carrier.budget], [0, 250_000, -500_000][carrier.drift])
-      text += "radio r{id} budget {budget}% drift {drift} on {20ms * carrier.on}\n"
-      for restart in carrier.restarts {
-        (at, downtime) = restart else continue
-        text += "restart r{id} at {20ms * at} for {200ms * downtime}\n"
-      }
-    }
-  }
-
-  for press in presses {
-    at = 20ms * (press.at else @carriers[press.radio].on)
-    text += "listen r{press.radio} at {at} for {5ms * press.length}\n"
-  }
-
-  for at in @rolls { text += "roll at {20ms * at}\n" }
-  for (party, at) in @dues { text += "due p{party} at {20ms * at}\n" }
-  scenario_file.parse(text)
-}
-
 // Runs a scenario with no watch, and notes what one radio knows as it goes.
 fn history_of(plan: Scenario, id: RadioId, introductions: Bool) -> watch_model.History {
   var network = Network(plan, introductions), known = Map<Duration, Directory>()
@@ -576,10 +503,23 @@ fn history_of(plan: Scenario, id: RadioId, introductions: Bool) -> watch_model.H
   watch_model.History { watch: id, lives: network.stations.map(station => station.lives), known }
 }
 
+fn expect_same_as_model(plan: Scenario, watch: RadioId, introductions: Bool) {
+  expect run(plan, introductions, watch).roll_call
+    == watch_model.roll_call(plan, history_of(plan, watch, introductions))
+}
+
+// These are two tests so that each gets a test's whole allowance of generated inputs.
 test "the roll call matches a plain model" (outing: Outing, id: Choice, is_unaided: Bool) {
-  plan = outing.plan()
-  kept = run(plan, introductions: not is_unaided, watched: id).roll_call
-  expect kept == watch_model.roll_call(plan, history_of(plan, id, introductions: not is_unaided))
+  expect_same_as_model(outing.plan(), id, introductions: not is_unaided)
+}
+
+test "the roll call matches a plain model while radios listen" (
+  outing: Outing,
+  presses: [Press; 6],
+  id: Choice,
+  is_unaided: Bool,
+) {
+  expect_same_as_model(outing.plan(presses), id, introductions: not is_unaided)
 }
 
 test "the log and the roll agree on who's here and who's overdue" (outing: Outing, id: Choice) {
@@ -631,16 +571,6 @@ test "a radio that's told to listen all the time spends its whole budget, and no
 test "slots that drift makes uneven don't take a listening radio over its budget" {
   (budget, drift) = (each("50%", "66.67%"), each(-50, 50, 999_800))
   _ = usage_alone("budget {budget} drift {drift} on 9m", "listen ana at 9m for 1m")
-}
-
-test "the roll call matches a plain model while radios listen" (
-  outing: Outing,
-  presses: [Press; 6],
-  id: Choice,
-) {
-  plan = outing.plan(presses)
-  expect run(plan, watched: id).roll_call
-    == watch_model.roll_call(plan, history_of(plan, id, introductions: true))
 }
 
 // On a budget of 100% nothing is refused, and with no introductions there's no appointment in 2 s.
