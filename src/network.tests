@@ -491,7 +491,7 @@ test "a radio that restarts again and again stays within its budget" {
 }
 
 // Runs a scenario with no watch, and notes what one radio knows as it goes.
-fn history_of(plan: Scenario, id: RadioId, introductions: Bool) -> watch_model.History {
+pub fn history_of(plan: Scenario, id: RadioId, introductions: Bool) -> watch_model.History {
   var network = Network(plan, introductions), known = Map<Duration, Directory>()
   while network.step() is some(event) {
     if event.begins and network.awake.has(id) {
@@ -501,48 +501,6 @@ fn history_of(plan: Scenario, id: RadioId, introductions: Bool) -> watch_model.H
   }
 
   watch_model.History { watch: id, lives: network.stations.map(station => station.lives), known }
-}
-
-fn expect_same_as_model(plan: Scenario, watch: RadioId, introductions: Bool) {
-  expect run(plan, introductions, watch).roll_call
-    == watch_model.roll_call(plan, history_of(plan, watch, introductions))
-}
-
-// These are two tests so that each gets a test's whole allowance of generated inputs.
-test "the roll call matches a plain model" (outing: Outing, id: Choice, is_unaided: Bool) {
-  expect_same_as_model(outing.plan(), id, introductions: not is_unaided)
-}
-
-test "the roll call matches a plain model while radios listen" (
-  outing: Outing,
-  presses: [Press; 6],
-  id: Choice,
-  is_unaided: Bool,
-) {
-  expect_same_as_model(outing.plan(presses), id, introductions: not is_unaided)
-}
-
-test "the log and the roll agree on who's here and who's overdue" (outing: Outing, id: Choice) {
-  kept = run(outing.plan(), watched: id).roll_call else panic("there's a watch")
-  for row in kept.roll {
-    so_far = kept.log.filter(entry => entry.time <= row.time)
-    latest = so_far.last_where(entry => entry.radio == row.radio or entry.event == :off)
-    expect (row.answer.status == :here) == (latest?.event is some(:here | :back))
-    expect row.answer.is_overdue
-      == (so_far.last_where(entry => entry.radio == row.radio)?.event == :overdue)
-  }
-}
-
-test "watching changes nothing that any radio does" (outing: Outing, id: Choice) {
-  plan = outing.plan()
-  unwatched = run(Scenario { ..plan, silence: 10m, rolls: [], dues: [] })
-  watched = run(plan, watched: id)
-  expect watched.encounters == unwatched.encounters
-    and watched.appointments == unwatched.appointments
-  for radio, result in watched.radios {
-    expect result.usage == unwatched.radios[radio].usage
-    expect result.directory?.entries == unwatched.radios[radio].directory?.entries
-  }
 }
 
 // Ana, alone for ten minutes, with `ana` added to her line.
