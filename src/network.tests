@@ -1,7 +1,7 @@
 import ./diary { Appointment }
 import ./scenario_file
 import ./sighting { Sighting, Window }
-import ./tests/generated { Choice, Expedition, Outing, Press, QuickBudget, Second }
+import ./tests/generated { Expedition, QuickBudget }
 import ./tests/helpers { expect_all_within_bound, fates, has_heard, run_pair, run_text, total }
 import ./tests/samples
 import ./watch_model
@@ -96,18 +96,6 @@ test "a visitor finds the radio that it woke for by introduction, and any other 
   results = run_text(samples.mast_camp)
   expect results.encounters.filter(one => one.low == 0).filter_map(one => one.discovery?.means)
     == [Means.introduction, :chance, :primes]
-}
-
-// At 10.03 s only Ana is outside her prime slots.
-test "listening takes the credit from chance alone, and only outside the listener's prime slots" {
-  (name, at, means) = each(
-    ("ana", 10.03s, Means.listening),
-    ("ana", 10.04s, Means.chance),
-    ("cat", 10.03s, Means.chance),
-  )
-  results = run_text("{samples.mast_camp}\nlisten {name} at {at} for 10ms")
-  expect results.encounters.filter(one => one.low == 0).filter_map(one => one.discovery?.means)
-    == [Means.introduction, means, :primes]
 }
 
 test "the seed switches a radio on at some time in the first minute" {
@@ -389,7 +377,7 @@ fn is_awake_at(ms: Int) -> Bool { (ms / 10 + 1) % 11 == 0 or (ms / 10 + 1) % 13 
 
 // Steps through a run, and checks the rules at every wake, since a total at the end could hide a
 // burst. It keeps its own count of what each radio spends, and the results have to agree.
-fn run_checking_wakes(plan: Scenario) -> Results {
+pub fn run_checking_wakes(plan: Scenario) -> Results {
   var network = Network(plan, carries_introductions: true)
   var spent = List.filled(plan.radios.size, Usage {})
   var last_heard_at = Map<(RadioId, Size, RadioId), Duration>()
@@ -501,89 +489,6 @@ pub fn history_of(plan: Scenario, id: RadioId, introductions: Bool) -> watch_mod
   }
 
   watch_model.History { watch: id, lives: network.stations.map(station => station.lives), known }
-}
-
-// Ana, alone for ten minutes, with `ana` added to her line.
-fn usage_alone(ana: Str, extra: Str) -> Usage {
-  text = "run 10m\nrange 0\nparty camp\nat 0s 0 0\nradio ana {ana}\n{extra}"
-  run_checking_wakes(scenario_file.parse(text)).radios[0].usage
-}
-
-test "a radio listens in the slots that begin from the start until the length is up" {
-  (at, length, slots) = each((5m, 10ms, 1), (5m, 10ms + 1us, 2), (5m + 1us, 10ms - 1us, 0))
-  expect usage_alone("budget 1% on 0s", "listen ana at {at} for {length}").extra_slots == slots
-}
-
-test "at one instant, a radio goes off or on before it's told to listen" {
-  (restart, slots) = each(("5m", 2), ("4m for 1m", 2), ("5m for 1us", 0), ("5m1us", 1))
-  extra = "restart ana at {restart}\nlisten ana at 5m for 20ms"
-  expect usage_alone("budget 100% on 0s", extra).extra_slots == slots
-}
-
-test "a radio that's told to listen all the time spends its whole budget, and no more" {
-  budget = each(1, 5, 50, 100)
-  usage = usage_alone("budget {budget}% on 0s", "listen ana at 0s for 100y")
-  expect 6s * budget - 20ms <= usage.awake <= 6s * budget  // It may owe two prime slots.
-}
-
-test "slots that drift makes uneven don't take a listening radio over its budget" {
-  (budget, drift) = (each("50%", "66.67%"), each(-50, 50, 999_800))
-  _ = usage_alone("budget {budget} drift {drift} on 9m", "listen ana at 9m for 1m")
-}
-
-// On a budget of 100% nothing is refused, and with no introductions there's no appointment in 2 s.
-test "a radio is awake once for each slot that its primes or any of its lines name" (
-  outing: Outing,
-  presses: [Press; 8],
-) {
-  var plan = outing.plan(presses)
-  for edit setup in plan.radios { setup.budget = 10_000 }
-  results = run(plan, introductions: false)
-  for id, setup in plan.radios {
-    expect results.radios[id].usage == usage_slot_by_slot(setup, plan.length)
-  }
-}
-
-fn usage_slot_by_slot(setup: Setup, end: Duration) -> Usage {
-  length = 10ms * 1_000_000 / (1_000_000 + setup.drift)
-  var usage = Usage {}
-  for life in setup.lives(setup.switched_on else panic("an outing says when"), end) {
-    usage.on += life.length()
-    for slot in 1..=life.length().micros().ceil_div(length.micros()) {
-      start = life.from + length * (slot - 1)
-      if slot % 3 == 0 or slot % 5 == 0 {
-        usage.prime_slots += 1
-      } else if setup.listens.any(
-        line => life.from <= line.during.from and line.during.has(start)
-      ) {
-        usage.extra_slots += 1
-      } else {
-        continue
-      }
-
-      usage.awake += min(length, life.to - start)
-    }
-  }
-
-  usage
-}
-
-// Each radio listens twice, for up to 6 s, which it can often pay for, or for up to the whole run.
-test "radios that listen keep the rules at every wake" (
-  expedition: Expedition,
-  loss: scenario.Loss?,
-  listens: [(Second, Second, Bool); 8],
-) {
-  var plan = expedition.plan(loss else 0, drift_times: if loss is none { 0 } else { 1 })
-  for index, (at, length, is_long) in listens {
-    unit = if is_long { 1s } else { 10ms }
-    during = Span { from: 1s * at, to: 1s * at + unit * (length + 1) }
-    plan.radios[index % 4].listens.push(scenario.Listen { line: index, during })
-  }
-
-  results = run_checking_wakes(plan)
-  expect total(results, :drifted) == 0
-  if loss is none { expect_all_within_bound(results) }
 }
 
 pub data SlotRecord { start: Duration, was_awake: Bool }
