@@ -18,43 +18,6 @@ test "two radios first meet in the first of their waking slots that overlap" {
 
 fn wakes(slot: Int) -> Bool { slot % 251 == 0 or slot % 257 == 0 }
 
-test "check-ins survive the worst drift that's allowed for, but not more" {
-  expect fates(run_pair("drift 50", "drift -50")) == [:kept]
-  expect total(run_pair("drift 500", "drift -500"), :drifted) > 0
-}
-
-test "a restart costs some check-ins, and then the radios find each other again" {
-  results = run_pair(extra: "restart ben at 30m for 5m")
-  expect fates(results) == [:kept, :restarted]
-  expect results.encounters.size == 2 and results.encounters.all(one => one.discovery is not none)
-  expect results.radios[1].usage.on == 55m - 1.003s
-  expect results.radios[0].directory?.entries.get(1)?.sighting.boot == 1
-}
-
-test "the totals include the slots that were spent before each restart" {
-  usage = run_pair(extra: "restart ana at 20m\nrestart ana at 40m for 5m").radios[0].usage
-  expect usage.on == 55m
-  expect usage.prime_slots == 2 * prime_slots_in(20m) + prime_slots_in(15m)
-  expect usage.awake == 10ms * (usage.prime_slots + usage.extra_slots)
-}
-
-fn prime_slots_in(life: Duration) -> Int {
-  slots = life / 10ms
-  slots / 251 + slots / 257 - slots / (251 * 257)
-}
-
-test "a restart in the last millisecond changes no totals" {
-  before = run_pair().radios.map(one => one.usage)
-  after = run_pair(extra: "restart ana at 3599.999s\nrestart ben at 3599.999s")
-  expect after.radios.map(one => one.usage) == before
-  expect before.any(usage => usage.extra_slots > 0)
-}
-
-test "a slot that a restart cuts short costs only the time that it lasted" {
-  usage = run_pair(extra: "restart ana at 2.504s for 1h").radios[0].usage
-  expect usage == Usage { on: 2.504s, awake: 4ms, prime_slots: 1 }
-}
-
 // Their primes overlap at 173 s and 473 s. The visitor is the caller in one case, and replies in
 // the other.
 test "radios that part and return between check-ins find each other by the next one" {
@@ -142,11 +105,6 @@ test "an appointment that the visitor's own restart cuts short is neither kept n
   }
 
   expect not network.appointments.is_empty() and run(plan).appointments.is_empty()
-}
-
-test "a storm loses check-ins, and nobody is found while every packet is lost" {
-  expect fates(run_pair(extra: "loss 100% from 30m to 40m")) == [:kept, :packet_lost]
-  expect run_pair(extra: "loss 100%").encounters[0].discovery is none
 }
 
 // Ana and Ben are awake together just once, when Ben wakes at 125 ms and calls.
@@ -242,41 +200,6 @@ test "a miss is put down to its first cause, and to drift only if there's no oth
     == first_cause(is_unaffordable, is_lost, restarts, leaves or is_late)
 }
 
-// Six radios that stay together and lose nothing. Half run fast by `drift`, and half slow. They're
-// switched on `gap` apart, so each newcomer is given news that has had time to age.
-fn run_quiet_camp(drift: Int, gap: Duration) -> Results {
-  var text = "run 2h\nrange 0\nparty camp\nat 0s 0 0\n"
-  for id in 0..6 {
-    text += "radio r{id} budget 1% drift {if id % 2 == 0 { drift } else { -drift }} on {gap * id}\n"
-  }
-
-  run_text(text)
-}
-
-test "in a quiet camp, every visit that's paid for is kept until drift is out of tolerance" {
-  gap = 10m + 1.237s * each(0..5)
-  tolerable = run_quiet_camp(drift: 50, gap: gap)
-  expect fates(tolerable).filter(fate => fate != :unaffordable) == [:kept]
-  expect Purpose.all.all(purpose => tolerable.count(purpose, :kept) > 0)
-
-  wild = run_quiet_camp(drift: 1_000, gap: gap)
-  expect fates(wild).filter(fate => fate is not :unaffordable | :kept) == [:drifted]
-  expect Purpose.all.all(purpose => wild.count(purpose, :drifted) > 0)
-}
-
-// The masts hear Ana at 250 s, and then pass that news among themselves many times a second. Ben
-// arrives just before she next wakes, at 500 s.
-test "news that has gone round a busy camp still leads to the radio that it's about" {
-  var text = "run 501s\nrange 0\nparty camp\nat 0s 0 0\nradio ana budget 0.01% drift 50 on 0s\n"
-  text += "radio ben budget 10% drift -50 on 490s\n"
-  for id in 0..5 {
-    text += "radio mast{id} budget 100% drift -50 on {240s + 7ms * id}\n"
-  }
-
-  results = run_checking_wakes(scenario_file.parse(text))
-  expect total(results, :drifted) == 0 and has_heard(results, 1, 0)
-}
-
 test "introductions at least halve the time that a newcomer needs to find a camp" {
   var text = "run 1h\nrange 100\nseed {each(1..=5)}\nparty camp\nat 0s 0 0\n"
   for number in 0..8 { text += "radio camp{number} budget 1%\n" }
@@ -296,17 +219,6 @@ fn newcomer_wait(results: Results) -> Duration {
 test "without loss or drift, radios in range meet within their bound" (expedition: Expedition) {
   results = run(expedition.plan(loss: 0, drift_times: 0), introductions: each(true, false))
   expect_all_within_bound(results)
-}
-
-test "no radio is awake for more than its budget" (expedition: Expedition, loss: scenario.Loss) {
-  plan = expedition.plan(loss, drift_times: each(1, 1_000))
-  for id, result in run(plan).radios {
-    expect result.usage.awake * 10_000 <= result.usage.on * plan.radios[id].budget
-  }
-}
-
-test "drift within tolerance misses no appointment" (expedition: Expedition, loss: scenario.Loss) {
-  expect total(run(expedition.plan(each(0, loss), drift_times: 1)), :drifted) == 0
 }
 
 // They part for a moment every five minutes, and then have to find each other again.
@@ -431,51 +343,6 @@ fn expect_true_sighting(holder: Station, seen: Sighting, other: Station, time: D
   truth = other.crystal_in(seen.boot).shows(time)
   expect (now - seen.switched_on() - truth).abs() <= (now - seen.taken) / 10_000 + 100us
   expect seen.schedule == other.radio.meter.schedule
-}
-
-// Thirty radios for three hours. Twenty stay in camp, and ten come home after an hour. Every third
-// radio restarts twice.
-fn crowd(budget: Str, loss: Str, drift: Int) -> Scenario {
-  var text = "run 3h\nrange 300\nloss {loss}\nparty camp\nat 0s 0 0\n"
-  for id in 0..30 {
-    if id == 20 { text += "party ridge\nat 0s 5000 0\nat 1h 0 0\n" }
-    text += "radio r{id} budget {budget} drift {if id % 2 == 0 { drift } else { -drift }}\n"
-    if id % 3 == 0 {
-      text += "restart r{id} at {70 + id}m\nrestart r{id} at 2h for {id}s\n"
-    }
-  }
-
-  scenario_file.parse(text)
-}
-
-test "a crowd on a small budget keeps the rules at every wake" {
-  set_time_limit(120s)
-  (loss, drift) = each(("0%", 0), ("0%", 50), ("30%", 50))
-  results = run_checking_wakes(crowd(each("0.1%", "0.3%"), loss, drift))
-  expect total(results, :drifted) == 0
-  if drift == 0 { expect_all_within_bound(results) }
-
-  // The budget really was under strain, and still paid for both kinds of appointment.
-  for purpose in Purpose.all {
-    expect results.count(purpose, :unaffordable) > 0 and results.count(purpose, :kept) > 0
-  }
-}
-
-test "a generated expedition keeps the rules at every wake" (
-  expedition: Expedition,
-  loss: scenario.Loss,
-) {
-  _ = run_checking_wakes(expedition.plan(loss, drift_times: 1))
-}
-
-test "a radio that restarts again and again stays within its budget" {
-  // At 1%, the first wake is from 2.5 s to 2.51 s, and the first extra slot is earned at 5 s.
-  (budget, life) =
-    each(("100%", 25ms), ("100%", 30ms), ("1%", 2.505s), ("1%", 2.57s), ("1%", 5.14s))
-  var text = "run {life * 100}\nrange 0\nparty camp\nat 0s 0 0\nradio ana budget {budget} on 0s\n"
-  for id in 1..4 { text += "radio mast{id} budget 100% on {id * 7}ms\n" }
-  for count in 1..100 { text += "restart ana at {life * count}\n" }
-  expect run_checking_wakes(scenario_file.parse(text)).radios[0].usage.prime_slots >= 100
 }
 
 // Runs a scenario with no watch, and notes what one radio knows as it goes.

@@ -1,0 +1,64 @@
+// Which appointments are kept, in spite of drift, restarts and storms.
+import ../diary { Purpose }
+import ../network { Results, run, run_checking_wakes }
+import ../scenario
+import ../scenario_file
+import ./generated { Expedition }
+import ./helpers { fates, has_heard, run_pair, run_text, total }
+
+test "check-ins survive the worst drift that's allowed for, but not more" {
+  expect fates(run_pair("drift 50", "drift -50")) == [:kept]
+  expect total(run_pair("drift 500", "drift -500"), :drifted) > 0
+}
+
+test "a restart costs some check-ins, and then the radios find each other again" {
+  results = run_pair(extra: "restart ben at 30m for 5m")
+  expect fates(results) == [:kept, :restarted]
+  expect results.encounters.size == 2 and results.encounters.all(one => one.discovery is not none)
+  expect results.radios[1].usage.on == 55m - 1.003s
+  expect results.radios[0].directory?.entries.get(1)?.sighting.boot == 1
+}
+
+test "a storm loses check-ins, and nobody is found while every packet is lost" {
+  expect fates(run_pair(extra: "loss 100% from 30m to 40m")) == [:kept, :packet_lost]
+  expect run_pair(extra: "loss 100%").encounters[0].discovery is none
+}
+
+// Six radios that stay together and lose nothing. Half run fast by `drift`, and half slow. They're
+// switched on `gap` apart, so each newcomer is given news that has had time to age.
+fn run_quiet_camp(drift: Int, gap: Duration) -> Results {
+  var text = "run 2h\nrange 0\nparty camp\nat 0s 0 0\n"
+  for id in 0..6 {
+    text += "radio r{id} budget 1% drift {if id % 2 == 0 { drift } else { -drift }} on {gap * id}\n"
+  }
+
+  run_text(text)
+}
+
+test "in a quiet camp, every visit that's paid for is kept until drift is out of tolerance" {
+  gap = 10m + 1.237s * each(0..5)
+  tolerable = run_quiet_camp(drift: 50, gap: gap)
+  expect fates(tolerable).filter(fate => fate != :unaffordable) == [:kept]
+  expect Purpose.all.all(purpose => tolerable.count(purpose, :kept) > 0)
+
+  wild = run_quiet_camp(drift: 1_000, gap: gap)
+  expect fates(wild).filter(fate => fate is not :unaffordable | :kept) == [:drifted]
+  expect Purpose.all.all(purpose => wild.count(purpose, :drifted) > 0)
+}
+
+// The masts hear Ana at 250 s, and then pass that news among themselves many times a second. Ben
+// arrives just before she next wakes, at 500 s.
+test "news that has gone round a busy camp still leads to the radio that it's about" {
+  var text = "run 501s\nrange 0\nparty camp\nat 0s 0 0\nradio ana budget 0.01% drift 50 on 0s\n"
+  text += "radio ben budget 10% drift -50 on 490s\n"
+  for id in 0..5 {
+    text += "radio mast{id} budget 100% drift -50 on {240s + 7ms * id}\n"
+  }
+
+  results = run_checking_wakes(scenario_file.parse(text))
+  expect total(results, :drifted) == 0 and has_heard(results, 1, 0)
+}
+
+test "drift within tolerance misses no appointment" (expedition: Expedition, loss: scenario.Loss) {
+  expect total(run(expedition.plan(each(0, loss), drift_times: 1)), :drifted) == 0
+}
