@@ -1,65 +1,10 @@
+// The network's own rules, and three ways to look inside a run, for the tests in tests/.
 import ./diary { Appointment }
 import ./scenario_file
 import ./sighting { Sighting, Window }
-import ./tests/generated { Expedition, QuickBudget }
-import ./tests/helpers { expect_all_within_bound, fates, has_heard, run_pair, run_text, total }
-import ./tests/samples
+import ./tests/generated { Expedition }
+import ./tests/helpers { has_heard, run_text }
 import ./watch_model
-
-test "two radios first meet in the first of their waking slots that overlap" {
-  // Ben's slot n begins during Ana's slot n + 100, and ends during her slot n + 101.
-  var slot = 1
-  while not wakes(slot) or not (wakes(slot + 100) or wakes(slot + 101)) { slot += 1 }
-  delay = 10ms * (slot - 1) + if wakes(slot + 100) { 0s } else { 7ms }
-
-  [encounter] = run_pair().encounters else panic("there's one pair")
-  expect encounter.discovery == encounters.Discovery { delay, means: :primes }
-}
-
-fn wakes(slot: Int) -> Bool { slot % 251 == 0 or slot % 257 == 0 }
-
-// Their primes overlap at 173 s and 473 s. The visitor is the caller in one case, and replies in
-// the other.
-test "radios that part and return between check-ins find each other by the next one" {
-  (ana_on, ben_on) = each((0s, 1s), (1s, 0s))
-  results = run_text("""
-    run 30m
-    range 0
-    party camp
-      radio ana budget 1% on {ana_on}
-      at 0s 0 0
-    party ridge
-      radio ben budget 1% on {ben_on}
-      at 200s 0 0
-      at 201s 1 0
-      at 202s 0 0
-    """)
-
-  expect results.encounters.filter_map(one => one.discovery?.means) == [Means.primes, :check_in]
-}
-
-// One of them hears the other at some time, and its reply is lost. It comes back to check in, and
-// this time its call is heard, and the reply to that is lost.
-test "a check-in that completes a discovery gets the credit, even if the reply is lost" {
-  results = run_text("""
-    run 15m
-    range 0
-    seed 34
-    loss 40%
-    party camp
-      at 0s 0 0
-      radio ana budget 1%
-      radio ben budget 1%
-    """)
-
-  expect results.encounters[0].discovery?.means == :check_in
-}
-
-test "a visitor finds the radio that it woke for by introduction, and any other by chance" {
-  results = run_text(samples.mast_camp)
-  expect results.encounters.filter(one => one.low == 0).filter_map(one => one.discovery?.means)
-    == [Means.introduction, :chance, :primes]
-}
 
 test "the seed switches a radio on at some time in the first minute" {
   waits = List.filled_by(100, seed => {
@@ -73,6 +18,13 @@ test "the seed switches a radio on at some time in the first minute" {
   expect waits.any(wait => wait < 5s) and waits.any(wait => wait > 55s)
 }
 
+test "a run can be repeated exactly" (expedition: Expedition, loss: scenario.Loss) {
+  plan = expedition.plan(loss, drift_times: 1)
+  (first, second) = (run(plan), run(plan))
+  expect first.encounters == second.encounters and first.appointments == second.appointments
+  expect first.radios.map(one => one.usage) == second.radios.map(one => one.usage)
+}
+
 test "a loss of 0% loses no packet at all, and one of 100% loses every one" {
   loss = each(0, 100)
   plan = scenario_file.parse(
@@ -80,31 +32,6 @@ test "a loss of 0% loses no packet at all, and one of 100% loses every one" {
   )
   var network = Network(plan, carries_introductions: true)
   for _ in 0..100_000 { expect network.loses_packet(0, 1, 0s) == (loss == 100) }
-}
-
-test "an appointment that the visitor's own restart cuts short is neither kept nor missed" {
-  // They meet at 173 s. Nothing gets through after that, so each misses a check-in and its retries.
-  var plan = scenario_file.parse("""
-    run 5m
-    range 0
-    loss 100% from 200s to 5m
-    party camp
-      at 0s 0 0
-      radio ana budget 1% on 0s
-      radio ben budget 1% on 1s
-    """)
-
-  var network = Network(plan, carries_introductions: true)
-  while network.step() is some(event) {
-    if network.appointments.is_empty() { continue }
-    for edit setup in plan.radios {
-      setup.restarts = [scenario.Restart { at: event.time - 1ms, downtime: 0s }]
-    }
-
-    break
-  }
-
-  expect not network.appointments.is_empty() and run(plan).appointments.is_empty()
 }
 
 // Ana and Ben are awake together just once, when Ben wakes at 125 ms and calls.
@@ -138,18 +65,29 @@ test "a broadcast and its reply are lost independently, each at the scenario's r
   expect (replies_heard - 1_960).abs() <= 95
 }
 
-test "a radio that's off at the end has no directory" {
-  results = run_pair(extra: "restart ana at 0s for 2h\nrestart ben at 59m for 1m")
-  expect results.radios.all(one => one.directory is none) and results.encounters.is_empty()
-  expect results.radios[0].usage == Usage {}
-}
+test "an appointment that the visitor's own restart cuts short is neither kept nor missed" {
+  // They meet at 173 s. Nothing gets through after that, so each misses a check-in and its retries.
+  var plan = scenario_file.parse("""
+    run 5m
+    range 0
+    loss 100% from 200s to 5m
+    party camp
+      at 0s 0 0
+      radio ana budget 1% on 0s
+      radio ben budget 1% on 1s
+    """)
 
-test "radios at the two ends of a chain know of each other, and never hear each other" {
-  results = run_text(samples.chain)
-  expect results.radios[0].directory?.entries.get(2)?.standing == :introduced(1)
-  expect results.radios[2].directory?.entries.get(0)?.standing == :introduced(1)
-  expect results.count(:introduction, :out_of_range) > 0
-  expect results.count(:introduction, :kept) == 0
+  var network = Network(plan, carries_introductions: true)
+  while network.step() is some(event) {
+    if network.appointments.is_empty() { continue }
+    for edit setup in plan.radios {
+      setup.restarts = [scenario.Restart { at: event.time - 1ms, downtime: 0s }]
+    }
+
+    break
+  }
+
+  expect not network.appointments.is_empty() and run(plan).appointments.is_empty()
 }
 
 // The order is the one in NOTES.md.
@@ -199,93 +137,6 @@ test "a miss is put down to its first cause, and to drift only if there's no oth
   expect network.explain(0, miss, 101s)
     == first_cause(is_unaffordable, is_lost, restarts, leaves or is_late)
 }
-
-test "introductions at least halve the time that a newcomer needs to find a camp" {
-  var text = "run 1h\nrange 100\nseed {each(1..=5)}\nparty camp\nat 0s 0 0\n"
-  for number in 0..8 { text += "radio camp{number} budget 1%\n" }
-  text += "party ridge\nradio ana budget 1%\nat 30m 9000 0\nat 31m 0 0"
-
-  expect 2 * newcomer_wait(run_text(text)) < newcomer_wait(run_text(text, introductions: false))
-}
-
-fn newcomer_wait(results: Results) -> Duration {
-  delays = results.encounters.filter(one => one.high == 8).map(one => {
-    one.discovery?.delay else panic("she stays for longer than the bound")
-  })
-
-  delays.max() else panic("she reaches the camp")
-}
-
-test "without loss or drift, radios in range meet within their bound" (expedition: Expedition) {
-  results = run(expedition.plan(loss: 0, drift_times: 0), introductions: each(true, false))
-  expect_all_within_bound(results)
-}
-
-// They part for a moment every five minutes, and then have to find each other again.
-test "two radios that are alone find each other only by their primes or a check-in" (
-  budgets: [QuickBudget; 2],
-  drift: scenario.Drift,
-  loss: scenario.Loss,
-  seed: u16,
-) {
-  var text = "run 2h\nrange 0\nseed {seed}\nparty camp\nat 0s 0 0\nradio ana budget 1%\n"
-  text += "party ridge\nradio ben budget 1% drift {each(0, drift)}\n"
-  for trip in 1..24 {
-    text += "at {5m * trip} 0 0\nat {5m * trip + 1s} 1 0\nat {5m * trip + 2s} 0 0\n"
-  }
-
-  var plan = Scenario { ..scenario_file.parse(text), loss }
-  for id, budget in budgets { plan.radios[id].budget = budget }
-  for encounter in run(plan).encounters {
-    expect encounter.discovery?.means is none | some(:primes | :check_in)
-  }
-}
-
-test "a radio is listed as heard only if it was heard in range" (
-  expedition: Expedition,
-  loss: scenario.Loss,
-) {
-  results = run(expedition.plan(loss, drift_times: 1))
-  for id, result in results.radios {
-    known = result.directory else continue
-    for other, entry in known.entries {
-      if entry.standing is :introduced(_) { continue }
-      expect results.encounters.any(one => {
-        (one.low == id and one.high == other and one.low_has_heard)
-          or (one.high == id and one.low == other and one.high_has_heard)
-      })
-    }
-  }
-}
-
-test "a run can be repeated exactly" (expedition: Expedition, loss: scenario.Loss) {
-  plan = expedition.plan(loss, drift_times: 1)
-  (first, second) = (run(plan), run(plan))
-  expect first.encounters == second.encounters and first.appointments == second.appointments
-  expect first.radios.map(one => one.usage) == second.radios.map(one => one.usage)
-}
-
-// A budget of 22% gives the primes 11 and 13, so these offsets cover a whole period of both, with
-// slots that line up and slots that don't.
-test "for every offset between two clocks, they meet as soon as both are awake" {
-  for offset_ms in 0..1_500 by 5 {
-    var ms = offset_ms
-    while not (is_awake_at(ms) and is_awake_at(ms - offset_ms)) { ms += 1 }
-
-    results = run_text("""
-      run 10s
-      range 0
-      party camp
-        at 0s 0 0
-        radio ana budget 22% on 0s
-        radio ben budget 22% on {offset_ms}ms
-      """)
-    expect results.encounters[0].discovery?.delay == Duration.from_ms(ms - offset_ms)
-    expect ms - offset_ms < 11 * 13 * 10
-  }
-}
-
-fn is_awake_at(ms: Int) -> Bool { (ms / 10 + 1) % 11 == 0 or (ms / 10 + 1) % 13 == 0 }
 
 // Steps through a run, and checks the rules at every wake, since a total at the end could hide a
 // burst. It keeps its own count of what each radio spends, and the results have to agree.
