@@ -31,6 +31,66 @@ test "the same seed gives the same report, and each option changes it" with scen
   })
 }
 
+const seeded_camp = """
+  run 2h
+  range 300
+  seed 7
+  loss 10%
+  loss 80% from 1h to 1h20m
+  party camp
+    radio cook budget 1% drift 12
+    radio medic budget 1% drift -31
+    radio mast budget 3%
+    at 0s 0 0
+  party ridge
+    radio ana budget 0.5% drift -40
+    radio ben budget 1%
+    at 10m 2000 500
+    at 50m 20 0
+  restart ana at 90m for 2m
+  """
+
+const seeded_camp_report = """
+  DISCOVERY
+  parties       encounters  found  missed  waiting  over bound   median      90%  longest
+  within camp            3      3       0        0           0   25.69s   57.84s   57.84s
+  camp - ridge           9      9       0        0           0    4.43s  100.92s  100.92s
+  within ridge           2      2       0        0           0  100.63s  199.60s  199.60s
+  all                   14     14       0        0           0   10.28s  100.92s  199.60s
+
+  FOUND BY
+  means         encounters
+  primes                 5
+  introduction           9
+  check-in               0
+  chance                 0
+
+  APPOINTMENTS
+  outcome                   introductions  check-ins
+  kept                                 11        209
+  missed: out of range                  0          0
+  missed: packet lost                   2        186
+  missed: off or restarted              0         16
+  missed: clock drift                   0          0
+  missed: over budget                   0          0
+
+  ENERGY
+  radio  party   primes  budget   awake  prime slots  extra slots  joules
+  cook   camp   251,257   1.00%  0.824%         5654          276   3.772
+  medic  camp   251,257   1.00%  0.812%         5624          186   3.699
+  mast   camp     83,89   3.00%  2.333%        16641          130  10.273
+  ana    ridge  499,503   0.50%  0.424%         2804          176   1.998
+  ben    ridge  251,257   1.00%  0.813%         5626          197   3.707
+
+  """
+
+test "a seed always draws the same switch-on times and packet losses" with scenarios {
+  with_tool(() => {
+    expect run_command("--seed 2", input: seeded_camp)
+      == CommandResult { stdout: seeded_camp_report }
+  })
+}
+
 test "the seed works with --watch" with scenarios {
   with_tool(() => {
     report = run_command("base --watch cook").stdout
@@ -81,6 +141,7 @@ test "a mistake in a listen line exits with 1, and names the line" with scenario
       "listen cook at 30m for 0s",
       "expected `listen NAME at TIME for TIME`, with a length above 0s",
     ),
+    ("listen zed at 10m for 0s", "expected `listen NAME at TIME for TIME`, with a length above 0s"),
     ("listen cook at 1h for 1s", "this time has to be before the run's end"),
   )
 

@@ -66,6 +66,7 @@ const mistakes: List<(Text, Problem)> = [
   ("radio ben budget 1% drift -1000000", :bad_drift),
   ("restart ana", :bad_restart),
   ("restart ben at 1m", :unknown_radio),
+  ("restart ben at 1m for ages", :bad_time),
   ("listen ana at 1m", :bad_listen),
   ("listen ana at 1m for 0s", :bad_listen),
   ("listen ana at 1m for 1s 2s", :bad_listen),

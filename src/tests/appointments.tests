@@ -1,5 +1,7 @@
 // Which appointments are kept, in spite of drift, restarts and storms.
+import server/scenarios { CommandResult, run_command }
 import ../diary { Purpose }
+import ../main { with_tool }
 import ../network { Results, run, run_checking_wakes }
 import ../scenario
 import ../scenario_file
@@ -61,4 +63,75 @@ test "news that has gone round a busy camp still leads to the radio that it's ab
 
 test "drift within tolerance misses no appointment" (expedition: Expedition, loss: scenario.Loss) {
   expect total(run(expedition.plan(each(0, loss), drift_times: 1)), :drifted) == 0
+}
+
+const bent_chain = """
+  run 1h
+  range 100
+  party west
+    radio ana budget 2% on 0s
+    at 0s -100 0
+  party middle
+    radio ben budget 2% on 3s
+    radio dev budget 2% drift 900 on 7s
+    at 0s 0 0
+  party east
+    radio cat budget 2% on 11s
+    at 0s 60 80
+  restart dev at 50m for 1h
+  """
+
+const bent_chain_report = """
+  DISCOVERY
+  parties        encounters  found  missed  waiting  over bound  median     90%  longest
+  west - middle           2      2       0        0           0  13.95s  68.11s   68.11s
+  within middle           1      1       0        0           0  36.64s  36.64s   36.64s
+  middle - east           2      2       0        0           0   2.53s  35.17s   35.17s
+  all                     5      5       0        0           0  35.17s  68.11s   68.11s
+
+  FOUND BY
+  means         encounters
+  primes                 4
+  introduction           1
+  check-in               0
+  chance                 0
+
+  APPOINTMENTS
+  outcome                   introductions  check-ins
+  kept                                  1         46
+  missed: out of range                103          0
+  missed: packet lost                   0          0
+  missed: off or restarted              0         12
+  missed: clock drift                   7         10
+  missed: over budget                   0          0
+
+  ENERGY
+  radio  party    primes  budget   awake  prime slots  extra slots  joules
+  ana    west    127,131   2.00%  1.575%         5561          108   3.508
+  ben    middle  127,131   2.00%  1.562%         5556           61   3.476
+  dev    middle  127,131   2.00%  1.552%         4626           23   2.875
+  cat    east    127,131   2.00%  1.588%         5543          156   3.525
+
+  ENCOUNTERS
+  radio  radio  outcome          from       to   delay    bound
+  ana    ben    primes        0:00:03  1:00:00  68.11s  166.37s
+  ana    dev    primes        0:00:07  0:50:00  13.95s  166.37s
+  ben    dev    primes        0:00:07  0:50:00  36.64s  166.37s
+  ben    cat    introduction  0:00:11  1:00:00  35.17s  166.37s
+  dev    cat    primes        0:00:11  0:50:00   2.53s  166.37s
+
+  NEIGHBORS
+  radio  heard directly  only introduced
+  ana    ben dev         cat
+  ben    ana dev cat     -
+  dev    (switched off)
+  cat    ben dev         ana
+
+  """
+
+test "misses by range, restart and drift are told apart in one run" with scenarios {
+  with_tool(() => {
+    expect run_command("--details", input: bent_chain)
+      == CommandResult { stdout: bent_chain_report }
+  })
 }

@@ -1,5 +1,5 @@
 // How soon radios find each other, and what gets the credit.
-import server/scenarios { run_command }
+import server/scenarios { CommandResult, run_command }
 import ../encounters { Means }
 import ../main { with_tool }
 import ../network { Results, run }
@@ -53,6 +53,88 @@ test "an encounter that outlasts its bound is reported" with scenarios {
     report = run_command("", input: small_camp + "\nloss 100%").stdout
     row = report.lines()[2].words().list().join(" ")
     expect row == "within camp 1 0 0 1 1 - - -"
+  })
+}
+
+const hard_meetings = """
+  run 30m
+  range 300
+  loss 100% from 0s to 20m
+  party camp
+    radio cook budget 1% on 0s
+    at 0s 0 0
+  party tent
+    radio ana budget 5% on 1s
+    at 0s 0 -300
+  party edge
+    radio eli budget 100% on 2s
+    at 20m -1000 300
+    at 25m 1000 300
+  party runner
+    radio fay budget 1% on 3s
+    at 5m -1000 180
+    at 10m 1000 180
+  party late
+    radio ben budget 1% on 29m58s
+    at 0s 100 100
+  """
+
+const hard_meetings_report = """
+  DISCOVERY
+  parties        encounters  found  missed  waiting  over bound    median       90%   longest
+  camp - tent             1      1       0        0           1  1216.34s  1216.34s  1216.34s
+  camp - runner           1      0       1        0           0         -         -         -
+  camp - late             1      0       0        1           0         -         -         -
+  edge - runner           2      1       1        0           1     0.03s     0.03s     0.03s
+  all                     5      2       2        1           2     0.03s  1216.34s  1216.34s
+
+  FOUND BY
+  means         encounters
+  primes                 2
+  introduction           0
+  check-in               0
+  chance                 0
+
+  APPOINTMENTS
+  outcome                   introductions  check-ins
+  kept                                  0          0
+  missed: out of range                  0          0
+  missed: packet lost                   0          0
+  missed: off or restarted              0          0
+  missed: clock drift                   0          0
+  missed: over budget                   0          0
+
+  ENERGY
+  radio  party    primes   budget    awake  prime slots  extra slots  joules
+  cook   camp    251,257    1.00%   0.786%         1415            0   0.903
+  ana    tent      53,59    5.00%   3.550%         6386            0   3.884
+  eli    edge        3,5  100.00%  46.667%        83907            0  50.373
+  fay    runner  251,257    1.00%   0.786%         1412            0   0.901
+  ben    late    251,257    1.00%   0.000%            0            0   0.000
+
+  ENCOUNTERS
+  radio  radio  outcome     from       to     delay    bound
+  cook   ana    primes   0:00:01  0:30:00  1216.34s  133.03s
+  eli    fay    missed   0:00:03  0:05:41         -    7.53s
+  cook   fay    missed   0:06:54  0:08:06         -  645.07s
+  eli    fay    primes   0:24:18  0:30:00     0.03s    7.53s
+  cook   ben    waiting  0:29:58  0:30:00         -  645.07s
+
+  NEIGHBORS
+  radio  heard directly  only introduced
+  cook   ana             -
+  ana    cook            -
+  eli    fay             -
+  fay    eli             -
+  ben    -               -
+
+  """
+
+test "encounters are found late, missed or left waiting, and touching the edge makes none"
+    with scenarios {
+  with_tool(() => {
+    expect run_command("--details", input: hard_meetings)
+      == CommandResult { stdout: hard_meetings_report }
   })
 }
 

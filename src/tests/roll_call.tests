@@ -368,6 +368,92 @@ test "the watch's own row comes first, and the others keep the order of radios" 
   })
 }
 
+const silence_to_the_end = """
+  run 1m
+  range 100
+  silence 10s
+  loss 100% from 50001ms to 1m
+  party ridge
+    radio ana budget 100% on 0s
+    at 0s 0 0
+  party camp
+    radio cook budget 100% on 0s
+    at 0s 0 0
+  party lake
+    radio ben budget 100% on 0s
+    at 0s 100 0
+  restart ben at 55s for 5s
+  restart cook at 1m
+  roll at 0s
+  """
+
+const silence_to_the_end_report = """
+  LOG
+  time     radio  event  in fact
+  0:00:00  cook   on     -
+  0:00:00  ana    here   in range
+  0:00:00  ben    here   in range
+  0:01:00  ana    lost   in range
+  0:01:00  ben    lost   off
+
+  ROLL
+  time     radio  party  status   last heard  overdue
+  0:00:00  ana    ridge  unknown  -           -
+  0:00:00  ben    lake   unknown  -           -
+  0:01:00  ana    ridge  gone     0:00:50     -
+  0:01:00  ben    lake   gone     0:00:50     -
+
+  ALARMS
+  alarm    raised  false
+  lost          2      1
+  overdue       0      0
+
+  """
+
+test "the run's last instant loses radios, and doesn't restart the watch" with scenarios {
+  with_tool(() => {
+    expect run_command("--watch cook", input: silence_to_the_end)
+      == CommandResult { stdout: silence_to_the_end_report }
+  })
+}
+
+const late_watch = """
+  run 1h
+  range 300
+  party camp
+    radio cook budget 1% on 55m
+    at 0s 0 0
+  party ridge
+    radio ana budget 1% on 0s
+    at 0s 5000 0
+  due ridge at 30m
+  roll at 30m
+  """
+
+const late_watch_report = """
+  LOG
+  time     radio  event  in fact
+  0:55:00  cook   on     -
+
+  ROLL
+  time     radio  party  status   last heard  overdue
+  0:30:00  ana    ridge  unknown  -           -
+  1:00:00  ana    ridge  unknown  -           -
+
+  ALARMS
+  alarm    raised  false
+  lost          0      0
+  overdue       0      0
+
+  """
+
+test "a watch that isn't on for a whole silence judges nobody" with scenarios {
+  with_tool(() => {
+    expect run_command("--watch cook", input: late_watch)
+      == CommandResult { stdout: late_watch_report }
+  })
+}
+
 test "a watch that's alone and never on has an empty log and roll" with scenarios {
   with_tool(() => {
     report = run_command("--watch cook", input: lone_cook + "restart cook at 0s for 1h").stdout

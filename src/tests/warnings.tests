@@ -187,6 +187,64 @@ test "going off and the run's end are no reason to warn, but being off is" with 
   })
 }
 
+const drifting_listens = """
+  run 1h
+  range 300
+  party camp
+    radio cook budget 1% drift 250000 on 10s
+    radio ana budget 1% drift -40 on 0s
+    at 0s 0 0
+  restart ana at 40m for 1m
+  listen cook at 30m for 1m
+  listen cook at 30m30s1ms for 2ms
+  listen ana at 40m30s1ms for 2ms
+  listen ana at 20m for 25m
+  listen ana at 20m for 1s
+  """
+
+const drifting_listens_report = """
+  DISCOVERY
+  parties      encounters  found  missed  waiting  over bound  median      90%  longest
+  within camp           2      2       0        0           0  53.97s  238.49s  238.49s
+
+  FOUND BY
+  means         encounters
+  primes                 2
+  introduction           0
+  check-in               0
+  chance                 0
+  listening              0
+
+  APPOINTMENTS
+  outcome                   introductions  check-ins
+  kept                                  0          1
+  missed: out of range                  0          0
+  missed: packet lost                   0          0
+  missed: off or restarted              0          3
+  missed: clock drift                   0         58
+  missed: over budget                   0          8
+
+  ENERGY
+  radio  party   primes  budget   awake  prime slots  extra slots  joules
+  cook   camp   251,257   1.00%  0.916%         3527          583   2.080
+  ana    camp   251,257   1.00%  0.947%         2782          571   2.117
+
+  """
+
+const drifting_listens_warnings = """
+  radios: line 8: listening cut short: cook ran out of budget at 0:30:03
+  radios: line 10: listening skipped: ana is off
+  radios: line 11: listening cut short: ana ran out of budget at 0:20:02
+
+  """
+
+test "a line in which no slot begins is warned of only if its radio is off" with scenarios {
+  with_tool(() => {
+    expect run_command("", input: drifting_listens)
+      == CommandResult { stdout: drifting_listens_report, stderr: drifting_listens_warnings }
+  })
+}
+
 fn expected_warning(name: Str, line: Span, lives: [network.LifeRecord]) -> Text? {
   life = lives.first_where(life => life.during.has(line.from))
     else return "listening skipped: {name} is off"
