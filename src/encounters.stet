@@ -1,8 +1,8 @@
 // The simulator's record of when each pair of radios could have met, and when they did.
-import ./crystal
 import ./directory { RadioId }
-import ./movement { Span, Track }
+import ./movement { Track }
 import ./scenario { Scenario }
+import ./span { Span, Timed }
 
 // Why two radios were awake together. With `chance`, one was waiting for somebody else, and neither
 // was listening outside its prime slots.
@@ -27,6 +27,10 @@ pub data Encounter {
   discovery: Discovery? = none,
 } where low < high
 
+Encounter is Timed {
+  fn span(self) -> Span { @during }
+}
+
 pub fn Encounter.record(edit self, listener: RadioId, time: Duration, means: Means) {
   require listener == @low or listener == @high
 
@@ -36,29 +40,31 @@ pub fn Encounter.record(edit self, listener: RadioId, time: Duration, means: Mea
   }
 }
 
+// A time in which two radios have no encounter. If they have none to come, it never ends.
+data Gap { from: Duration, until: Duration? }
+
+fn Gap.has(self, time: Duration) -> Bool {
+  @from <= time and not (@until is some(end) and end <= time)
+}
+
 pub type Link {
   encounters: List<Encounter>,
   pub last_loss: Duration? = none,
-  apart: Span? = none,  // the gap between encounters that was last asked about
+  apart: Gap? = none,  // the gap that was last asked about
 }
 
 // Whether the two are in an encounter. This is asked of every two radios that are awake together.
 // Most of those are far apart, so remembering the gap saves nearly every search.
 pub fn Link.is_open_at(edit self, time: Duration) -> Bool {
   if @apart is some(gap) and gap.has(time) { return false }
-  next = @encounters.get(@encounters.partition_point(encounter => encounter.during.to <= time))
-  opens = next?.during.from else crystal.longest_run
-  if time < opens { @apart = Span { from: time, to: opens } }
-  opens <= time
+  opens = span.current_or_next(@encounters, time)?.during.from
+  if opens is some(start) and start <= time { return true }
+  @apart = Gap { from: time, until: opens }
+  false
 }
 
 pub fn Link.encounter_at(self, time: Duration) -> edit Encounter? {
-  index = @encounters.partition_point(encounter => encounter.during.to <= time)
-  if index < @encounters.size and @encounters[index].during.has(time) {
-    @encounters[index]
-  } else {
-    none
-  }
+  span.current(edit @encounters, time)
 }
 
 // Each radio has a row, with a link to each radio that has a lower id.
@@ -74,7 +80,7 @@ pub fn Links.new(plan: Scenario, lives: [List<Span>]) -> Links {
   rows = List.filled_by(plan.radios.size, high => List.filled_by(high, low => {
     (a, b) = (plan.radios[low].party, plan.radios[high].party)
     near = in_range[max(a, b)][min(a, b)]
-    spans = movement.common(near, movement.common(lives[low], lives[high]))
+    spans = span.common(near, span.common(lives[low], lives[high]))
     Link { encounters: spans.map(during => Encounter { low, high, during }) }
   }))
 

@@ -3,8 +3,8 @@
 import ./clock
 import ./crystal { Crystal }
 import ./directory { RadioId }
-import ./movement { Span }
 import ./scenario { Listen, Setup }
+import ./span { Span }
 
 // `cut_short` has the start of the line's first slot that the radio slept through.
 pub type Shortfall = skipped | cut_short(Duration)
@@ -22,7 +22,7 @@ pub type Audit {
 pub fn Audit.new(radio: RadioId, setup: Setup, lives: [Span]) -> Audit {
   var waiting = List<Listen>(), found = List<Warning>()
   for listen in setup.listens {
-    life = movement.span_at(lives, listen.during.from) else {
+    life = span.current(lives, listen.during.from) else {
       found.push(Warning { line: listen.line, radio, shortfall: :skipped })
       continue
     }

@@ -1,35 +1,6 @@
 // Where parties are, and when two of them are within radio range of each other.
 
-// A stretch of the run's true time, which includes `from` but not `to`.
-pub data Span { from: Duration, to: Duration } where from < to
-
-pub fn Span.has(self, time: Duration) -> Bool { @from <= time < @to }
-
-pub fn Span.length(self) -> Duration { @to - @from }
-
-// Returns the first span that ends after `time`. The spans are in order, and don't overlap.
-pub fn span_from(spans: [Span], time: Duration) -> Span? {
-  spans.get(spans.partition_point(span => span.to <= time))
-}
-
-// The same, but only if that span has begun by `time`.
-pub fn span_at(spans: [Span], time: Duration) -> Span? {
-  span = try span_from(spans, time)
-  if span.has(time) { span } else { none }
-}
-
-// Returns the times that are in both lists. Each list's spans are in order, and don't overlap.
-pub fn common(a: [Span], b: [Span]) -> List<Span> {
-  var both = List<Span>(), i = 0, j = 0
-  while i < a.size and j < b.size {
-    from = max(a[i].from, b[j].from)
-    to = min(a[i].to, b[j].to)
-    if from < to { both.push(Span { from, to }) }
-    if a[i].to < b[j].to { i += 1 } else { j += 1 }
-  }
-
-  both
-}
+import ./span { Span }
 
 // A position or an offset, in meters.
 pub data Point { x: F64, y: F64 }
@@ -195,12 +166,4 @@ fn part_in_range(leg: Span, start_gap: Point, end_gap: Point, range: F64) -> Spa
   from = if starts_in_range { leg.from } else { leg.time_at(closest_at - half) }
   to = if ends_in_range { leg.to } else { leg.time_at(closest_at + half) }
   if from < to { Span { from, to } } else { none }
-}
-
-// Returns the time at that fraction of the span, or the nearer end for a fraction outside it.
-fn Span.time_at(self, fraction: F64) -> Duration {
-  if fraction <= 0.0 { return @from }
-  if fraction >= 1.0 { return @to }
-  micros = (fraction * F64(@length().micros())).round().to_int() else panic("it's inside the span")
-  @from + micros * 1us
 }

@@ -148,12 +148,6 @@ test "at the edge of range, the spans agree with exact arithmetic" (stages: [Sta
   }
 }
 
-test "common keeps the times that are in both lists, and doesn't join spans that touch" {
-  lives = [Span { from: 1s, to: 4s }, Span { from: 4s, to: 9s }]
-  expect common(lives, [Span { from: 0s, to: 1s }, Span { from: 3s, to: 6s }])
-    == [Span { from: 3s, to: 4s }, Span { from: 4s, to: 6s }]
-}
-
 // A plain model, which looks at every leg between two turns of either party.
 fn leg_by_leg(a: Route, b: Route, range: F64, end: Duration) -> List<Span> {
   var turns = (a.map(stop => stop.time) + b.map(stop => stop.time)).filter(time => time < end)

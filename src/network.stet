@@ -7,10 +7,11 @@ import ./diary { Miss, Purpose }
 import ./directory { Directory, RadioId }
 import ./encounters { Encounter, Links, Means }
 import ./listening { Audit, Warning }
-import ./movement { Span }
+import ./movement
 import ./radio { Packet, Radio }
 import ./scenario { Scenario, Setup }
 import ./schedule { Schedule }
+import ./span { Span }
 import ./watch { RollCall, Truth, Watch }
 
 // Unless the scenario says when, radios are switched on at random during this time.
@@ -59,7 +60,7 @@ data Station {
 
 fn Station.life(self) -> Span { @lives[@radio.boot] }
 
-fn Station.is_on_at(self, time: Duration) -> Bool { movement.span_at(@lives, time) is not none }
+fn Station.is_on_at(self, time: Duration) -> Bool { span.current(@lives, time) is not none }
 
 fn Station.crystal(self) -> Crystal { Crystal { switched_on: @life().from, drift: @setup.drift } }
 
@@ -73,8 +74,8 @@ fn Station.listens_in_extra_slot(self) -> Bool { @is_listening and not @is_in_pr
 fn Station.listens_from(self) -> Slot? {
   if @listening.is_empty() { return none }
   next = @radio.meter.slot + 1
-  span = try movement.span_from(@listening, @start_of(next))
-  max(next, @crystal().first_slot_from(span.from))
+  told = try span.current_or_next(@listening, @start_of(next))
+  max(next, @crystal().first_slot_from(told.from))
 }
 
 fn switch_on(id: RadioId, boot: Size, setup: Setup) -> Radio {
@@ -159,7 +160,7 @@ fn Network.begin_slot(edit self, event: Event) {
   edit station = @stations[event.id]
   end = min(station.start_of(event.slot + 1), station.life().to)
   @events.push(Event { ..event, time: end, begins: false }, comes_first)
-  station.is_listening = movement.span_at(station.listening, event.time) is not none
+  station.is_listening = span.current(station.listening, event.time) is not none
   if not station.radio.begin_slot(event.slot, listens: station.is_listening) { return }
 
   station.usage.awake += end - event.time

@@ -1,9 +1,9 @@
 // These tests make up a run's results, so that each cell has a value that's known.
 import ./encounters { Discovery }
-import ./movement { Span }
 import ./network { RadioResult }
 import ./scenario_file
 import ./schedule
+import ./span { Span }
 
 // Ana and Ben have the primes 11 and 13, so their bound is 1.43 s.
 const pair = "run 1h\nrange 0\nparty camp\nat 0s 0 0\nradio ana budget 22%\nradio ben budget 22%"

@@ -1,6 +1,7 @@
 // What happens in a run: who carries which radio, where they walk, and what goes wrong.
-import ./movement { Route, Span }
+import ./movement { Route }
 import ./schedule { Budget }
+import ./span { Span, Timed }
 
 // The chance that a packet is lost, in hundredths of a percent.
 pub type Loss = Int where 0 <= it <= certain_loss
@@ -23,6 +24,10 @@ pub data Scenario {
 }
 
 pub data Storm { during: Span, loss: Loss }
+
+Storm is Timed {
+  fn span(self) -> Span { @during }
+}
 
 // Storms that are in order, and don't overlap.
 pub type Weather = List<Storm>
@@ -74,8 +79,7 @@ fn is_listed_later(a: Int, b: Int) -> Bool { a > b }
 
 // This is asked for every packet, so it has to be quick however many storms there are.
 pub fn Scenario.loss_at(self, time: Duration) -> Loss {
-  next = @storms.get(@storms.partition_point(storm => storm.during.to <= time))
-  if next is some(storm) and storm.during.has(time) { storm.loss } else { @loss }
+  span.current(@storms, time)?.loss else @loss
 }
 
 pub fn Scenario.route_of(self, radio: Size) -> read Route { @parties[@radios[radio].party].route }
@@ -98,7 +102,7 @@ pub fn Setup.lives(self, switched_on: Duration, end: Duration) -> List<Span> {
 pub fn Setup.listening(self, lives: [Span]) -> List<Span> {
   var spans = List<Span>()
   for listen in @listens.map(given => given.during).sorted_by(span => span.from) {
-    life = movement.span_at(lives, listen.from) else continue
+    life = span.current(lives, listen.from) else continue
     to = min(listen.to, life.to)
     if edit spans.last() is some(last) and listen.from < last.to {
       last.to = max(last.to, to)

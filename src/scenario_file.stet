@@ -1,8 +1,9 @@
 // Reads a scenario from text, in the format that README.md describes.
 import time
-import ./movement { Point, Route, Span, Waypoint }
+import ./movement { Point, Route, Waypoint }
 import ./scenario { Drift, Due, Listen, Loss, Party, Restart, Scenario, Setup, Storm }
 import ./schedule { Budget }
+import ./span { Span }
 
 // This keeps every sum of times, and every count of slots times a budget, inside an Int.
 const longest_time = 24h * 365 * 100

@@ -3,8 +3,8 @@
 import ./contact { Answer, Contact, Event }
 import ./crystal { Crystal }
 import ./directory { Directory, RadioId }
-import ./movement { Span }
 import ./scenario { Drift, Scenario }
+import ./span { Span }
 
 // What was really so of a radio, which the watch can't know.
 pub table Truth | title: Str {
@@ -62,8 +62,8 @@ fn duties_in_order(plan: Scenario, lives: [Span], drift: Drift) -> List<(Duratio
 
   can_judge = lives.filter_map(life => after_first_silence(life, drift, plan.silence))
   for due in plan.dues {
-    span = can_judge.get(can_judge.partition_point(span => span.to <= due.at)) else continue
-    duties.push((max(due.at, span.from), :judge(due.party)))
+    ready = span.current_or_next(can_judge, due.at) else continue
+    duties.push((max(due.at, ready.from), :judge(due.party)))
   }
 
   for time in Set.of(plan.rolls + [plan.length]) { duties.push((time, :take_roll)) }

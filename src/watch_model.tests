@@ -2,8 +2,8 @@
 // shares no rule with the watch.
 import ./contact { Answer, Event, Status }
 import ./directory { Directory, RadioId }
-import ./movement { Span }
 import ./scenario { Scenario }
+import ./span { Span }
 import ./watch { LogRow, RollCall, RollRow, Truth }
 
 // Everything in the scenario has to happen on a tick, and every party has to walk along the x axis.

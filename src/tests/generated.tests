@@ -1,7 +1,7 @@
 // The kinds of scenario that tests generate: expeditions, outings and vigils.
-import ../movement { Span }
 import ../scenario { Scenario }
 import ../scenario_file
+import ../span { Span }
 
 // Generated expeditions last ten minutes, on a line that's a few ranges long. The budgets are high
 // enough for many bounds to pass in that time.

@@ -2,10 +2,10 @@
 import server/scenarios { CommandResult, run_command }
 import ../encounters { Means }
 import ../main { with_tool }
-import ../movement { Span }
 import ../network { Usage, run, run_checking_wakes }
 import ../scenario { Setup }
 import ../scenario_file
+import ../span { Span }
 import ./generated { Expedition, Outing, Press, Second }
 import ./helpers { expect_all_within_bound, run_text, total }
 import ./samples

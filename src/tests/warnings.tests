@@ -1,9 +1,9 @@
 // The warnings for `listen` lines that weren't carried out in full.
 import server/scenarios { CommandResult, run_command }
 import ../main { with_tool }
-import ../movement { Span }
 import ../network
 import ../scenario_file
+import ../span { Span }
 import ./generated { Choice, Vigil }
 import ./samples { small_camp, small_summary }
 
