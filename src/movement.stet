@@ -124,11 +124,7 @@ fn add_times_in_range(
     time = leg.to
     gap = ours.advance(time).minus(theirs.advance(time))
     near = part_in_range(leg, start_gap, gap, range) else continue
-    if edit spans.last() is some(last) and last.to == near.from {
-      last.to = near.to
-    } else {
-      spans.push(near)
-    }
+    span.add_joined(edit spans, near)
   }
 }
 

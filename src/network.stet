@@ -6,7 +6,7 @@ import ./crystal { Crystal }
 import ./diary { Miss, Purpose }
 import ./directory { Directory, RadioId }
 import ./encounters { Encounter, Links, Means }
-import ./listening { Audit, Warning }
+import ./listening { Listening, Warning }
 import ./movement
 import ./radio { Packet, Radio }
 import ./scenario { Scenario, Setup }
@@ -50,12 +50,10 @@ pub data Results {
 data Station {
   radio: Radio,
   lives: List<Span>,
-  listening: List<Span>,
-  audit: Audit,
+  listening: Listening,
   usage: Usage = Usage {},
   setup: Setup,
   woke_for: Map<RadioId, Purpose> = Map(),  // noted as it wakes, since packets change its diary
-  is_listening: Bool = false,               // in its latest slot
 }
 
 fn Station.life(self) -> Span { @lives[@radio.boot] }
@@ -68,13 +66,15 @@ fn Station.start_of(self, slot: Slot) -> Duration { @crystal().reaches(clock.sta
 
 fn Station.is_in_prime_slot(self) -> Bool { @radio.meter.schedule.wakes_in(@radio.meter.slot) }
 
-fn Station.listens_in_extra_slot(self) -> Bool { @is_listening and not @is_in_prime_slot() }
+fn Station.listens_in_extra_slot(self) -> Bool {
+  not @is_in_prime_slot() and @listening.covers(@start_of(@radio.meter.slot))
+}
 
 // The first slot to come that begins once the radio's current or next listening has begun.
 fn Station.listens_from(self) -> Slot? {
-  if @listening.is_empty() { return none }
+  if @listening.times.is_empty() { return none }
   next = @radio.meter.slot + 1
-  told = try span.current_or_next(@listening, @start_of(next))
+  told = try span.current_or_next(@listening.times, @start_of(next))
   max(next, @crystal().first_slot_from(told.from))
 }
 
@@ -114,8 +114,7 @@ fn Network.new(plan: Scenario, carries_introductions: Bool, watched: RadioId? = 
     drawn = switches.below(switch_on_period.micros()) * 1us
     lives = setup.lives(setup.switched_on else drawn, plan.length)
     radio = switch_on(id, boot: 0, setup: setup)
-    audit = Audit(id, setup, lives)
-    stations.push(Station { radio, lives, listening: setup.listening(lives), audit, setup })
+    stations.push(Station { radio, lives, listening: Listening(id, setup, lives), setup })
   }
 
   links = Links(plan, stations.map(station => station.lives))
@@ -160,11 +159,11 @@ fn Network.begin_slot(edit self, event: Event) {
   edit station = @stations[event.id]
   end = min(station.start_of(event.slot + 1), station.life().to)
   @events.push(Event { ..event, time: end, begins: false }, comes_first)
-  station.is_listening = span.current(station.listening, event.time) is not none
-  if not station.radio.begin_slot(event.slot, listens: station.is_listening) { return }
+  listens = station.listening.covers(event.time)
+  if not station.radio.begin_slot(event.slot, listens) { return }
 
   station.usage.awake += end - event.time
-  station.audit.note_wake(Span { from: event.time, to: end })
+  station.listening.note_wake(Span { from: event.time, to: end })
   station.woke_for = station.radio.visits_in(event.slot)
   @broadcast(event.id, event.time)
   @awake.push(event.id)
@@ -280,7 +279,7 @@ fn Network.finish(take self) -> Results {
     }
   })
 
-  var warnings = @stations.flat_map(station => station.audit.warnings())
+  var warnings = @stations.flat_map(station => station.listening.warnings())
   warnings.sort_by(warning => warning.line)
   roll_call = @finish_watch()
   Results {

@@ -97,23 +97,6 @@ pub fn Setup.lives(self, switched_on: Duration, end: Duration) -> List<Span> {
   lives
 }
 
-// Returns the spans in which a radio with these `lives` listens. They're in order, and don't
-// overlap.
-pub fn Setup.listening(self, lives: [Span]) -> List<Span> {
-  var spans = List<Span>()
-  for listen in @listens.map(given => given.during).sorted_by(span => span.from) {
-    life = span.current(lives, listen.from) else continue
-    to = min(listen.to, life.to)
-    if edit spans.last() is some(last) and listen.from < last.to {
-      last.to = max(last.to, to)
-    } else {
-      spans.push(Span { from: listen.from, to })
-    }
-  }
-
-  spans
-}
-
 test "restarts may be out of order, overlap, or fall outside the run" {
   restarts = [(50s, 0s), (2s, 1s), (20s, 10s), (25s, 1s), (2h, 0s)].map(
     ((at, downtime)) => Restart { at, downtime }
@@ -121,14 +104,4 @@ test "restarts may be out of order, overlap, or fall outside the run" {
   radio = Setup { name: "ana", party: 0, budget: 100, restarts }
   expect radio.lives(5s, 1m)
     == [Span { from: 5s, to: 20s }, Span { from: 30s, to: 50s }, Span { from: 50s, to: 1m }]
-}
-
-test "listening merges overlaps, ends with a life, and doesn't begin while the radio is off" {
-  lives = [Span { from: 5s, to: 20s }, Span { from: 30s, to: 50s }, Span { from: 50s, to: 1m }]
-  listens = [(50s, 51s), (8s, 12s), (9s, 10s), (6s, 9s), (4s, 1m), (20s, 1m), (45s, 55s)].map(
-    ((from, to)) => Listen { line: 1, during: Span { from, to } }
-  )
-  radio = Setup { name: "ana", party: 0, budget: 100, listens }
-  expect radio.listening(lives)
-    == [Span { from: 6s, to: 12s }, Span { from: 45s, to: 50s }, Span { from: 50s, to: 51s }]
 }

@@ -34,6 +34,15 @@ pub fn current<T: Timed>(items: [T], time: Duration) -> edit T? {
   if item.span().has(time) { item } else { none }
 }
 
+// Adds a span that begins no sooner than the last one, and joins the two if they touch or overlap.
+pub fn add_joined(edit spans: List<Span>, next: Span) {
+  if edit spans.last() is some(last) and next.from <= last.to {
+    last.to = max(last.to, next.to)
+  } else {
+    spans.push(next)
+  }
+}
+
 // Returns the times that are in both lists. Spans that touch stay apart, since a restart ends an
 // encounter even if the radio is back at once.
 pub fn common(a: [Span], b: [Span]) -> List<Span> {
