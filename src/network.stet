@@ -4,47 +4,19 @@ import random
 import ./clock { Slot }
 import ./crystal { Crystal }
 import ./diary { Miss, Purpose }
-import ./directory { Directory, RadioId }
-import ./encounters { Encounter, Links, Means }
-import ./listening { Listening, Warning }
+import ./directory { RadioId }
+import ./encounters { Links, Means }
+import ./listening { Listening }
 import ./movement
 import ./radio { Packet, Radio }
+import ./results { Fate, RadioResult, Results, Usage }
 import ./scenario { Scenario, Setup }
-import ./schedule { Schedule }
 import ./span { Span }
+import ./timeline { SlotEdge, Timeline }
 import ./watch { RollCall, Truth, Watch }
 
 // Unless the scenario says when, radios are switched on at random during this time.
 const switch_on_period = 1m
-
-// What became of an appointment.
-pub table Fate | title: Str {
-  kept         | "kept"
-  out_of_range | "out of range"
-  packet_lost  | "packet lost"
-  restarted    | "off or restarted"
-  drifted      | "clock drift"
-  unaffordable | "over budget"
-}
-
-// A radio's totals, over all its restarts.
-pub data Usage {
-  on: Duration = 0s,
-  awake: Duration = 0s,
-  prime_slots: Size = 0,
-  extra_slots: Size = 0,
-}
-
-// A radio that's off at the end of the run has no directory.
-pub data RadioResult { schedule: Schedule, usage: Usage, directory: Directory? }
-
-pub data Results {
-  radios: List<RadioResult>,
-  encounters: List<Encounter>,
-  appointments: Map<(Purpose, Fate), Int>,
-  warnings: List<Warning> = [],  // in the order of their lines
-  roll_call: RollCall? = none,   // if a radio was watched
-}
 
 // A radio and its hardware. Its count of restarts is the index of its current life.
 data Station {
@@ -82,19 +54,13 @@ fn switch_on(id: RadioId, boot: Size, setup: Setup) -> Radio {
   Radio(id, boot, setup.budget, drifts: setup.drift != 0)
 }
 
-// The edge of a slot. Each running radio has exactly one of these pending.
-data Event { time: Duration, begins: Bool, id: RadioId, slot: Slot }
-
-// At the same instant ends come first, so slots that only touch don't overlap.
-fn comes_first(a: Event, b: Event) -> Bool { (a.time, a.begins, a.id) < (b.time, b.begins, b.id) }
-
 type Network {
   plan: Scenario,
   carries_introductions: Bool,
   stations: List<Station>,
   links: Links,
   losses: random.Rng,
-  events: Heap<Event> = Heap(),
+  timeline: Timeline = Timeline(),  // it has exactly one edge for each radio that has one to come
   awake: List<RadioId> = [],
   appointments: Map<(Purpose, Fate), Int> = Map(),
   watch: Watch?,
@@ -129,10 +95,10 @@ fn Network.new(plan: Scenario, carries_introductions: Bool, watched: RadioId? = 
 }
 
 // Begins or ends the next slot of any radio, and returns which. It's none once the run is over.
-fn Network.step(edit self) -> Event? {
-  event = try @events.pop(comes_first)
-  if event.begins { @begin_slot(event) } else { @end_slot(event) }
-  event
+fn Network.step(edit self) -> SlotEdge? {
+  edge = try @timeline.take_next()
+  if edge.begins { @begin_slot(edge) } else { @end_slot(edge) }
+  edge
 }
 
 // Lets a radio sleep until it next has something to do, restarting it if its life ends first.
@@ -142,7 +108,7 @@ fn Network.sleep(edit self, id: RadioId) {
     slot = station.radio.next_wake(station.listens_from())
     time = station.start_of(slot)
     if time < station.life().to {
-      @events.push(Event { time, begins: true, id, slot }, comes_first)
+      @timeline.add(SlotEdge { time, begins: true, id, slot })
       return
     }
 
@@ -155,31 +121,31 @@ fn Network.sleep(edit self, id: RadioId) {
   }
 }
 
-fn Network.begin_slot(edit self, event: Event) {
-  edit station = @stations[event.id]
-  end = min(station.start_of(event.slot + 1), station.life().to)
-  @events.push(Event { ..event, time: end, begins: false }, comes_first)
-  listens = station.listening.covers(event.time)
-  if not station.radio.begin_slot(event.slot, listens) { return }
+fn Network.begin_slot(edit self, edge: SlotEdge) {
+  edit station = @stations[edge.id]
+  end = min(station.start_of(edge.slot + 1), station.life().to)
+  @timeline.add(SlotEdge { ..edge, time: end, begins: false })
+  listens = station.listening.covers(edge.time)
+  if not station.radio.begin_slot(edge.slot, listens) { return }
 
-  station.usage.awake += end - event.time
-  station.listening.note_wake(Span { from: event.time, to: end })
-  station.woke_for = station.radio.visits_in(event.slot)
-  @broadcast(event.id, event.time)
-  @awake.push(event.id)
+  station.usage.awake += end - edge.time
+  station.listening.note_wake(Span { from: edge.time, to: end })
+  station.woke_for = station.radio.visits_in(edge.slot)
+  @broadcast(edge.id, edge.time)
+  @awake.push(edge.id)
 }
 
-fn Network.end_slot(edit self, event: Event) {
-  @awake.retain(id => id != event.id)
+fn Network.end_slot(edit self, edge: SlotEdge) {
+  @awake.retain(id => id != edge.id)
 
   // If the power went during the slot, its appointments were neither kept nor missed.
-  if event.time < @stations[event.id].life().to {
-    for miss in @stations[event.id].radio.end_slot() {
-      @appointments.increment((miss.appointment.purpose, @explain(event.id, miss, event.time)))
+  if edge.time < @stations[edge.id].life().to {
+    for miss in @stations[edge.id].radio.end_slot() {
+      @appointments.increment((miss.appointment.purpose, @explain(edge.id, miss, edge.time)))
     }
   }
 
-  @sleep(event.id)
+  @sleep(edge.id)
 }
 
 // Every radio that's awake and in range may hear the broadcast, and each that does replies.
@@ -289,8 +255,4 @@ fn Network.finish(take self) -> Results {
     warnings,
     roll_call,
   }
-}
-
-pub fn Results.count(self, purpose: Purpose, fate: Fate) -> Int {
-  @appointments.get((purpose, fate)) else 0
 }

@@ -1,5 +1,6 @@
 // The network's own rules, and three ways to look inside a run, for the tests in tests/.
 import ./diary { Appointment }
+import ./directory { Directory }
 import ./scenario_file
 import ./sighting { Sighting, Window }
 import ./tests/generated { Expedition }
@@ -78,10 +79,10 @@ test "an appointment that the visitor's own restart cuts short is neither kept n
     """)
 
   var network = Network(plan, carries_introductions: true)
-  while network.step() is some(event) {
+  while network.step() is some(edge) {
     if network.appointments.is_empty() { continue }
     for edit setup in plan.radios {
-      setup.restarts = [scenario.Restart { at: event.time - 1ms, downtime: 0s }]
+      setup.restarts = [scenario.Restart { at: edge.time - 1ms, downtime: 0s }]
     }
 
     break
@@ -144,15 +145,15 @@ pub fn run_checking_wakes(plan: Scenario) -> Results {
   var network = Network(plan, carries_introductions: true)
   var spent = List.filled(plan.radios.size, Usage {})
   var last_heard_at = Map<(RadioId, Size, RadioId), Duration>()
-  while network.step() is some(event) {
-    if not (event.begins and network.awake.has(event.id)) { continue }
-    expect_wake_within_budget(network.stations[event.id], event, edit spent[event.id])
+  while network.step() is some(edge) {
+    if not (edge.begins and network.awake.has(edge.id)) { continue }
+    expect_wake_within_budget(network.stations[edge.id], edge, edit spent[edge.id])
     if network.awake.size == 1 { continue }
 
     for id in network.awake {
       holder = network.stations[id]
       for other, entry in holder.radio.directory.entries {
-        expect_true_sighting(holder, entry.sighting, network.stations[other], event.time)
+        expect_true_sighting(holder, entry.sighting, network.stations[other], edge.time)
         heard_at = network.stations[other].true_time_of(entry.sighting)
         edit latest = last_heard_at.get_or_insert((id, holder.radio.boot, other), 0s)
         expect heard_at >= latest
@@ -180,7 +181,7 @@ fn Station.true_time_of(self, seen: Sighting) -> Duration {
   @crystal_in(seen.boot).reaches(seen.reading)
 }
 
-fn expect_wake_within_budget(station: Station, wake: Event, edit spent: Usage) {
+fn expect_wake_within_budget(station: Station, wake: SlotEdge, edit spent: Usage) {
   end = min(station.start_of(wake.slot + 1), station.life().to)
   spent.awake += end - wake.time
   expect spent.awake * 10_000 <= station.time_on_by(end) * station.setup.budget
@@ -199,10 +200,10 @@ fn expect_true_sighting(holder: Station, seen: Sighting, other: Station, time: D
 // Runs a scenario with no watch, and notes what one radio knows as it goes.
 pub fn history_of(plan: Scenario, id: RadioId, introductions: Bool) -> watch_model.History {
   var network = Network(plan, introductions), known = Map<Duration, Directory>()
-  while network.step() is some(event) {
-    if event.begins and network.awake.has(id) {
-      expect event.time % watch_model.tick == 0s
-      known[event.time] = network.stations[id].radio.directory
+  while network.step() is some(edge) {
+    if edge.begins and network.awake.has(id) {
+      expect edge.time % watch_model.tick == 0s
+      known[edge.time] = network.stations[id].radio.directory
     }
   }
 
@@ -215,8 +216,8 @@ pub data LifeRecord { during: Span, slots: List<SlotRecord> }
 // Steps through a run, and returns every slot of every life of each radio.
 pub fn record_slots(plan: Scenario, introductions: Bool) -> List<List<LifeRecord>> {
   var network = Network(plan, introductions), wakes = Set<(RadioId, Duration)>()
-  while network.step() is some(event) {
-    if event.begins and network.awake.has(event.id) { wakes.add((event.id, event.time)) }
+  while network.step() is some(edge) {
+    if edge.begins and network.awake.has(edge.id) { wakes.add((edge.id, edge.time)) }
   }
 
   List.filled_by(plan.radios.size, id => network.stations[id].lives.map(during => {

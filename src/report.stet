@@ -5,7 +5,7 @@ import ./contact { Event }
 import ./diary { Purpose }
 import ./directory { Directory, RadioId }
 import ./encounters { Encounter, Means }
-import ./network { Fate, Results, Usage }
+import ./results { Fate, Results, Usage }
 import ./scenario { Scenario }
 import ./watch { RollCall }
 

@@ -1,6 +1,6 @@
 // These tests make up a run's results, so that each cell has a value that's known.
 import ./encounters { Discovery }
-import ./network { RadioResult }
+import ./results { RadioResult }
 import ./scenario_file
 import ./schedule
 import ./span { Span }

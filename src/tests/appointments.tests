@@ -2,7 +2,8 @@
 import server/scenarios { CommandResult, run_command }
 import ../diary { Purpose }
 import ../main { with_tool }
-import ../network { Results, run, run_checking_wakes }
+import ../network { run, run_checking_wakes }
+import ../results { Results }
 import ../scenario
 import ../scenario_file
 import ./generated { Expedition }

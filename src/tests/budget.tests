@@ -1,6 +1,7 @@
 // What radios spend, and that it's never more than their budgets.
 import ../diary { Purpose }
-import ../network { Usage, run, run_checking_wakes }
+import ../network { run, run_checking_wakes }
+import ../results { Usage }
 import ../scenario { Scenario }
 import ../scenario_file
 import ./generated { Expedition }

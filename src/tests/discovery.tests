@@ -2,7 +2,8 @@
 import server/scenarios { CommandResult, run_command }
 import ../encounters { Means }
 import ../main { with_tool }
-import ../network { Results, run }
+import ../network { run }
+import ../results { Results }
 import ../scenario { Scenario }
 import ../scenario_file
 import ./generated { Expedition, QuickBudget }

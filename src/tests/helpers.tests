@@ -2,7 +2,8 @@
 import ../bound
 import ../diary { Purpose }
 import ../directory { RadioId }
-import ../network { Fate, Results }
+import ../network
+import ../results { Fate, Results }
 import ../scenario_file
 
 pub fn run_text(text: Str, introductions: Bool = true) -> Results {

@@ -2,7 +2,8 @@
 import server/scenarios { CommandResult, run_command }
 import ../encounters { Means }
 import ../main { with_tool }
-import ../network { Usage, run, run_checking_wakes }
+import ../network { run, run_checking_wakes }
+import ../results { Usage }
 import ../scenario { Setup }
 import ../scenario_file
 import ../span { Span }

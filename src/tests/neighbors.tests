@@ -1,7 +1,8 @@
 // Whom a radio has heard for itself, and whom it has only been introduced to.
 import server/scenarios { run_command }
 import ../main { with_tool }
-import ../network { Usage, run }
+import ../network { run }
+import ../results { Usage }
 import ../scenario
 import ./generated { Expedition }
 import ./helpers { run_pair, run_text }
