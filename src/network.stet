@@ -1,58 +1,20 @@
 // Runs a scenario's radios on a simulated network. Only this side knows the true time, who is in
 // range and which packets were lost.
 import random
-import ./clock { Slot }
-import ./crystal { Crystal }
 import ./diary { Miss, Purpose }
 import ./directory { RadioId }
 import ./encounters { Links, Means }
-import ./listening { Listening }
 import ./movement
-import ./radio { Packet, Radio }
-import ./results { Fate, RadioResult, Results, Usage }
-import ./scenario { Scenario, Setup }
+import ./radio { Packet }
+import ./results { Fate, Results }
+import ./scenario { Scenario }
 import ./span { Span }
+import ./station { Station }
 import ./timeline { SlotEdge, Timeline }
 import ./watch { RollCall, Truth, Watch }
 
 // Unless the scenario says when, radios are switched on at random during this time.
 const switch_on_period = 1m
-
-// A radio and its hardware. Its count of restarts is the index of its current life.
-data Station {
-  radio: Radio,
-  lives: List<Span>,
-  listening: Listening,
-  usage: Usage = Usage {},
-  setup: Setup,
-  woke_for: Map<RadioId, Purpose> = Map(),  // noted as it wakes, since packets change its diary
-}
-
-fn Station.life(self) -> Span { @lives[@radio.boot] }
-
-fn Station.is_on_at(self, time: Duration) -> Bool { span.current(@lives, time) is not none }
-
-fn Station.crystal(self) -> Crystal { Crystal { switched_on: @life().from, drift: @setup.drift } }
-
-fn Station.start_of(self, slot: Slot) -> Duration { @crystal().reaches(clock.start_of(slot)) }
-
-fn Station.is_in_prime_slot(self) -> Bool { @radio.meter.schedule.wakes_in(@radio.meter.slot) }
-
-fn Station.listens_in_extra_slot(self) -> Bool {
-  not @is_in_prime_slot() and @listening.covers(@start_of(@radio.meter.slot))
-}
-
-// The first slot to come that begins once the radio's current or next listening has begun.
-fn Station.listens_from(self) -> Slot? {
-  if @listening.times.is_empty() { return none }
-  next = @radio.meter.slot + 1
-  told = try span.current_or_next(@listening.times, @start_of(next))
-  max(next, @crystal().first_slot_from(told.from))
-}
-
-fn switch_on(id: RadioId, boot: Size, setup: Setup) -> Radio {
-  Radio(id, boot, setup.budget, drifts: setup.drift != 0)
-}
 
 type Network {
   plan: Scenario,
@@ -79,18 +41,14 @@ fn Network.new(plan: Scenario, carries_introductions: Bool, watched: RadioId? = 
   for id, setup in plan.radios {
     drawn = switches.below(switch_on_period.micros()) * 1us
     lives = setup.lives(setup.switched_on else drawn, plan.length)
-    radio = switch_on(id, boot: 0, setup: setup)
-    stations.push(Station { radio, lives, listening: Listening(id, setup, lives), setup })
+    stations.push(Station(id, setup, lives))
   }
 
   links = Links(plan, stations.map(station => station.lives))
   losses = random.stream(plan.seed, 1)
   watch = watched.map(id => Watch(plan, id, stations[id].lives))
   var network = Network { plan, carries_introductions, stations, links, losses, watch }
-  for id in 0..plan.radios.size {
-    if not network.stations[id].lives.is_empty() { network.sleep(id) }
-  }
-
+  for id in 0..plan.radios.size { network.sleep(id) }
   network
 }
 
@@ -101,48 +59,25 @@ fn Network.step(edit self) -> SlotEdge? {
   edge
 }
 
-// Lets a radio sleep until it next has something to do, restarting it if its life ends first.
+// Lets a radio sleep until it next has something to do.
 fn Network.sleep(edit self, id: RadioId) {
-  edit station = @stations[id]
-  loop {
-    slot = station.radio.next_wake(station.listens_from())
-    time = station.start_of(slot)
-    if time < station.life().to {
-      @timeline.add(SlotEdge { time, begins: true, id, slot })
-      return
-    }
-
-    station.usage.on += station.life().length()
-    station.usage.prime_slots += station.radio.meter.prime_slots
-    station.usage.extra_slots += station.radio.meter.extra_slots
-    boot = station.radio.boot + 1
-    if boot == station.lives.size { return }
-    station.radio = switch_on(id, boot, station.setup)
-  }
+  if @stations[id].skip_to_next_slot() is some(start) { @timeline.add(start) }
 }
 
 fn Network.begin_slot(edit self, edge: SlotEdge) {
   edit station = @stations[edge.id]
-  end = min(station.start_of(edge.slot + 1), station.life().to)
-  @timeline.add(SlotEdge { ..edge, time: end, begins: false })
-  listens = station.listening.covers(edge.time)
-  if not station.radio.begin_slot(edge.slot, listens) { return }
+  during = Span { from: edge.time, to: station.end_of(edge.slot) }
+  @timeline.add(SlotEdge { ..edge, time: during.to, begins: false })
+  if not station.begin_slot(edge.slot, during) { return }
 
-  station.usage.awake += end - edge.time
-  station.listening.note_wake(Span { from: edge.time, to: end })
-  station.woke_for = station.radio.visits_in(edge.slot)
   @broadcast(edge.id, edge.time)
   @awake.push(edge.id)
 }
 
 fn Network.end_slot(edit self, edge: SlotEdge) {
   @awake.retain(id => id != edge.id)
-
-  // If the power went during the slot, its appointments were neither kept nor missed.
-  if edge.time < @stations[edge.id].life().to {
-    for miss in @stations[edge.id].radio.end_slot() {
-      @appointments.increment((miss.appointment.purpose, @explain(edge.id, miss, edge.time)))
-    }
+  for miss in @stations[edge.id].end_slot(edge.time) {
+    @appointments.increment((miss.appointment.purpose, @explain(edge.id, miss, edge.time)))
   }
 
   @sleep(edge.id)
@@ -169,8 +104,7 @@ fn Network.broadcast(edit self, caller: RadioId, time: Duration) {
 }
 
 fn Network.packet_from(self, sender: RadioId, time: Duration) -> Packet {
-  station = @stations[sender]
-  var packet = station.radio.packet(station.crystal().shows(time))
+  var packet = @stations[sender].packet(time)
   if not @carries_introductions { packet.introductions.clear() }
   packet
 }
@@ -183,7 +117,7 @@ fn Network.loses_packet(edit self, sender: RadioId, receiver: RadioId, time: Dur
 
 fn Network.deliver(edit self, packet: Packet, receiver: RadioId, time: Duration) {
   edit station = @stations[receiver]
-  kept = station.radio.receive(packet, station.crystal().shows(time))
+  kept = station.receive(packet, time)
   if kept is some(purpose) { @appointments.increment((purpose, Fate.kept)) }
   if edit @watch is some(watch) and watch.id == receiver {
     watch.hear(packet.sender, time, station.radio.directory)
@@ -236,15 +170,7 @@ fn Network.truth(self, watched: RadioId, id: RadioId, time: Duration) -> Truth {
 
 // Collects the results, once there's no step left.
 fn Network.finish(take self) -> Results {
-  radios = @stations.map(station => {
-    is_on = station.lives.last()?.to == @plan.length
-    RadioResult {
-      schedule: station.radio.meter.schedule,
-      usage: station.usage,
-      directory: if is_on { station.radio.directory } else { none },
-    }
-  })
-
+  radios = @stations.map(station => station.result(@plan.length))
   var warnings = @stations.flat_map(station => station.listening.warnings())
   warnings.sort_by(warning => warning.line)
   roll_call = @finish_watch()

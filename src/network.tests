@@ -1,6 +1,9 @@
 // The network's own rules, and three ways to look inside a run, for the tests in tests/.
+import ./clock
+import ./crystal { Crystal }
 import ./diary { Appointment }
 import ./directory { Directory }
+import ./results { Usage }
 import ./scenario_file
 import ./sighting { Sighting, Window }
 import ./tests/generated { Expedition }
