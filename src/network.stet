@@ -1,17 +1,17 @@
-// Runs a scenario's radios on a simulated network. Only this side knows the true time, who is in
-// range and which packets were lost.
+// Runs a scenario's radios slot by slot, and carries their packets. Only this side knows the true
+// time, who is in range and which packets were lost.
 import random
-import ./diary { Miss, Purpose }
+import ./diary { Purpose }
 import ./directory { RadioId }
-import ./encounters { Links, Means }
-import ./movement
+import ./encounters { Links }
 import ./radio { Packet }
 import ./results { Fate, Results }
 import ./scenario { Scenario }
 import ./span { Span }
 import ./station { Station }
 import ./timeline { SlotEdge, Timeline }
-import ./watch { RollCall, Truth, Watch }
+import ./verdicts
+import ./watch { RollCall, Watch }
 
 // Unless the scenario says when, radios are switched on at random during this time.
 const switch_on_period = 1m
@@ -77,7 +77,9 @@ fn Network.begin_slot(edit self, edge: SlotEdge) {
 fn Network.end_slot(edit self, edge: SlotEdge) {
   @awake.retain(id => id != edge.id)
   for miss in @stations[edge.id].end_slot(edge.time) {
-    @appointments.increment((miss.appointment.purpose, @explain(edge.id, miss, edge.time)))
+    link = @links.between(edge.id, miss.peer)
+    fate = verdicts.explain(miss, @stations[edge.id], @stations[miss.peer], link, edge.time)
+    @appointments.increment((miss.appointment.purpose, fate))
   }
 
   @sleep(edge.id)
@@ -95,7 +97,7 @@ fn Network.broadcast(edit self, caller: RadioId, time: Duration) {
     is_answered = not @loses_packet(listener, caller, time)
     if is_answered { @deliver(@packet_from(listener, time), caller, time) }
 
-    means = @means(caller, listener)
+    means = verdicts.means(@stations[caller], @stations[listener])
     edit encounter =
       @links.between(caller, listener).encounter_at(time) else panic("a listener is in range")
     encounter.record(listener, time, means)
@@ -124,48 +126,12 @@ fn Network.deliver(edit self, packet: Packet, receiver: RadioId, time: Duration)
   }
 }
 
-// Says why two radios are awake together. If each woke for the other, the listener woke first.
-fn Network.means(self, caller: RadioId, listener: RadioId) -> Means {
-  if [caller, listener].all(id => @stations[id].is_in_prime_slot()) { return :primes }
-  match @stations[listener].woke_for.get(caller) else @stations[caller].woke_for.get(listener) {
-    some(:introduction) => :introduction
-    some(:check_in) => :check_in
-    none if [caller, listener].any(id => @stations[id].listens_in_extra_slot()) => :listening
-    none => :chance
-  }
-}
-
-// Says why an appointment that ended at `time` was missed, which the radio itself can't know.
-fn Network.explain(self, id: RadioId, miss: Miss, time: Duration) -> Fate {
-  if miss.failure is :unaffordable { return :unaffordable }
-
-  opened = @stations[id].start_of(miss.appointment.window.first)
-  link = @links.between(id, miss.peer)
-  if link.last_loss is some(loss) and loss >= opened { return :packet_lost }
-  if @stations[miss.peer].lives[miss.appointment.boot].to < time { return :restarted }
-  stayed_in_range = link.encounter_at(opened) is some(encounter) and time <= encounter.during.to
-  if stayed_in_range { :drifted } else { :out_of_range }
-}
-
 fn Network.finish_watch(edit self) -> RollCall? {
   watch = try @watch.take()
   watched = watch.id
-  watch.finish((id, time) => @truth(watched, id, time))
-}
-
-// Says what was really so of a radio at `time`, when the watch was on.
-fn Network.truth(self, watched: RadioId, id: RadioId, time: Duration) -> Truth {
-  // The run's end switches nobody off.
-  if not @stations[id].is_on_at(min(time, @plan.length - 1us)) { return :off }
-  if @links.between(watched, id).encounter_at(time) is not none { return :in_range }
-
-  // An encounter leaves out its last instant, and isn't made by touching the edge of range.
-  (ours, theirs) = (@plan.route_of(watched), @plan.route_of(id))
-  if movement.are_in_range(ours, theirs, F64(@plan.range), time) {
-    :in_range
-  } else {
-    :out_of_range
-  }
+  watch.finish((id, time) => {
+    verdicts.truth(@plan, @stations[watched], @stations[id], @links.between(watched, id), time)
+  })
 }
 
 // Collects the results, once there's no step left.
