@@ -8,9 +8,8 @@ import ./scenario { Drift }
 
 pub type Status = here | nearby | gone | unknown
 
-// `on` and `off` are the watch's own.
-pub type Event = here | back | lost | overdue | on | off
-pub data Entry { time: Duration, event: Event }
+pub type Change = here | back | lost | overdue
+pub data LogEntry { time: Duration, change: Change }
 
 pub data Answer { status: Status, last_heard: Duration?, is_overdue: Bool }
 
@@ -22,10 +21,13 @@ pub type Contact {
   news: Duration? = none,        // when anybody last heard it, on the watch's clock
   is_here: Bool = false,
   is_overdue: Bool = false,
-  pub readonly log: List<Entry> = [],
+  pub readonly log: List<LogEntry> = [],
+  logged_before_off: Size = 0,  // how many entries are from before the watch last went off
 } where silence > 0s
   // Replaying the log gives who's here and who's overdue.
-  claim @is_here == leaves_here(@log) and @is_overdue == leaves_overdue(@log)
+  claim @is_here == leaves_here(@log, @logged_before_off) and @is_overdue == leaves_overdue(@log)
+  claim @logged_before_off <= @log.size
+  claim every method except [switch_off] { @logged_before_off == old @logged_before_off }
   claim not (@is_here and @is_overdue)
 
   // A radio is here from when the watch hears it until its silence runs out.
@@ -39,14 +41,17 @@ pub type Contact {
     @silence == old @silence and @crystal.drift == old @crystal.drift
   }
 
-spec fn leaves_here(log: [Entry]) -> Bool { log.last()?.event is some(:here | :back) }
+// After the watch goes off, nobody is here until the log says so again.
+spec fn leaves_here(log: [LogEntry], before_off: Size) -> Bool {
+  log.size > before_off and log.last()?.change is some(:here | :back)
+}
 
-spec fn leaves_overdue(log: [Entry]) -> Bool {
+spec fn leaves_overdue(log: [LogEntry]) -> Bool {
   last = log.last() else return false
-  match last.event {
+  match last.change {
     :overdue => true
     :back => false
-    :here | :lost | :on | :off => leaves_overdue(log[..log.size - 1])
+    :here | :lost => leaves_overdue(log[..log.size - 1])
   }
 }
 
@@ -56,7 +61,7 @@ spec fn Contact.was_heard_within_silence(self, time: Duration) -> Bool {
 
 // Whether the first new entry in the log is `lost` exactly when a silence ran out by `time`.
 spec fn Contact.logs_any_loss(self, before: Contact, time: Duration) -> Bool {
-  (@log.get(before.log.size)?.event is some(:lost))
+  (@log.get(before.log.size)?.change is some(:lost))
     == (before.is_here and not before.was_heard_within_silence(time))
 }
 
@@ -82,7 +87,7 @@ fn Contact.check_silence(edit self, time: Duration) {
   spec is_in_run = 0s <= (old @crystal).switched_on <= time <= longest_run
   claim if is_in_run and old @is_here and not @is_here {
     @log.last() is some(entry)
-      and entry.event == :lost
+      and entry.change == :lost
       and @was_heard_within_silence(entry.time - 1us)
       and not @was_heard_within_silence(entry.time)
   }
@@ -91,7 +96,7 @@ fn Contact.check_silence(edit self, time: Duration) {
   if @is_here and @last_heard is some(heard) and not @is_recent(@crystal.shows(heard), time) {
     deadline = @crystal.shows(heard) + @silence
     proof if is_in_run { crystal.reaches_first(@crystal, deadline, time) }
-    @log.push(Entry { time: @crystal.reaches(deadline), event: :lost })
+    @log.push(LogEntry { time: @crystal.reaches(deadline), change: :lost })
     @is_here = false
   }
 
@@ -106,7 +111,7 @@ pub fn Contact.hear(edit self, time: Duration) {
 
   @check_silence(time - 1us)
   if not @is_here {
-    @log.push(Entry { time, event: if @is_overdue { :back } else { :here } })
+    @log.push(LogEntry { time, change: if @is_overdue { :back } else { :here } })
   }
 
   @last_heard = time
@@ -125,7 +130,7 @@ pub fn Contact.judge(edit self, time: Duration) {
 
   @check_silence(time)
   if @is_here or @is_overdue { return }
-  @log.push(Entry { time, event: :overdue })
+  @log.push(LogEntry { time, change: :overdue })
   @is_overdue = true
 }
 
@@ -133,11 +138,11 @@ pub fn Contact.judge(edit self, time: Duration) {
 // but that the radio is overdue.
 pub fn Contact.switch_off(edit self, time: Duration) {
   require time > @checked
-  claim @last_heard is none and @news is none
+  claim @last_heard is none and @news is none and @logged_before_off == @log.size
   claim @logs_any_loss(old self, time - 1us)
 
   @check_silence(time - 1us)
-  @log.push(Entry { time, event: :off })
+  @logged_before_off = @log.size
   @is_here = false
   @last_heard = none
   @news = none
@@ -159,7 +164,7 @@ pub fn Contact.answer(edit self, time: Duration) -> Answer {
   claim @logs_any_loss(old self, time)
 
   // The roll agrees with the log.
-  claim (result.status == :here) == leaves_here(@log)
+  claim (result.status == :here) == leaves_here(@log, @logged_before_off)
   claim result.is_overdue == leaves_overdue(@log)
 
   @check_silence(time)

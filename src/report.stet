@@ -1,7 +1,7 @@
 // Turns the results of a run into tables.
 import unicode { Align }
 import ./bound
-import ./contact { Event }
+import ./contact { Change }
 import ./diary { Purpose }
 import ./directory { Directory, RadioId }
 import ./encounters { Encounter, Means }
@@ -192,8 +192,8 @@ fn Report.log(self, kept: RollCall) -> Text {
     row: List<Text> = [
       time_of_run(entry.time),
       @plan.radios[entry.radio].name,
-      entry.event.name,
-      entry.truth?.title else "-",
+      entry.event.title(),
+      entry.event.truth()?.title else "-",
     ]
     row
   })
@@ -219,9 +219,9 @@ fn Report.roll(self, kept: RollCall) -> Text {
 }
 
 fn alarms(kept: RollCall) -> Text {
-  rows = [Event.lost, :overdue].map(alarm => {
-    raised = kept.log.filter(entry => entry.event == alarm)
-    mistaken = raised.count(entry => entry.truth == :in_range)
+  rows = [Change.lost, :overdue].map(alarm => {
+    raised = kept.log.filter(entry => entry.event.change() == alarm)
+    mistaken = raised.count(entry => entry.event.truth() == :in_range)
     row: List<Text> = [alarm.name, "{raised.size}", "{mistaken}"]
     row
   })

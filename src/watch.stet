@@ -1,6 +1,6 @@
 // Keeps the roll call for one radio, the watch. It's told what that radio hears, and it tells the
 // radio nothing.
-import ./contact { Answer, Contact, Event }
+import ./contact { Answer, Change, Contact }
 import ./crystal { Crystal }
 import ./directory { Directory, RadioId }
 import ./scenario { Drift, Scenario }
@@ -13,8 +13,26 @@ pub table Truth | title: Str {
   out_of_range  | "out of range"
 }
 
-// The watch's own events have no truth beside them.
-pub data LogRow { time: Duration, radio: RadioId, event: Event, truth: Truth? }
+// The watch itself goes `on` or `off`, or changes what it holds of another radio.
+pub type Event = on | off | changed(Change, Truth)
+
+pub fn Event.change(self) -> Change? {
+  if self is :changed(change, _) { change } else { none }
+}
+
+pub fn Event.truth(self) -> Truth? {
+  if self is :changed(_, truth) { truth } else { none }
+}
+
+pub fn Event.title(self) -> Str {
+  match self {
+    :on => "on"
+    :off => "off"
+    :changed(change, _) => change.name
+  }
+}
+
+pub data LogRow { time: Duration, radio: RadioId, event: Event }
 pub data RollRow { time: Duration, radio: RadioId, answer: Answer }
 
 // Both lists go by time, and then by radio, with the watch itself first.
@@ -23,12 +41,14 @@ pub data RollCall { log: List<LogRow>, roll: List<RollRow> }
 // What the watch does at a time that's known beforehand.
 type Duty = switch_off | switch_on | judge(party: Size) | take_roll
 
-// Duties at one instant are done in this order. A hearing would come just before the judging.
+// At one instant, duties and hearings go in order of rank.
+const hearing_rank = 2
+
 table rank(duty: Duty) -> Int {
   :switch_off => 0
   :switch_on  => 1
-  :judge(_)   => 2
-  :take_roll  => 3
+  :judge(_)   => 3
+  :take_roll  => 4
 }
 
 pub type Watch {
@@ -36,7 +56,7 @@ pub type Watch {
   parties: List<Size>,              // each radio's party
   duties: List<(Duration, Duty)>,   // those that are left, with the next one last
   contacts: Map<RadioId, Contact>,  // every other radio, in the scenario's order
-  own_log: List<LogRow> = [],
+  own_log: List<LogRow> = [],       // its going on and off, which no contact logs
   roll: List<RollRow> = [],
 }
 
@@ -80,7 +100,7 @@ fn after_first_silence(life: Span, drift: Drift, silence: Duration) -> Span? {
 
 // The watch has received a packet from `sender`, and `known` is its directory after that.
 pub fn Watch.hear(edit self, sender: RadioId, time: Duration, known: Directory) {
-  while @duties.last() is some((next, duty)) and (next, rank(duty)) <= (time, rank(:switch_on)) {
+  while @duties.last() is some((next, duty)) and (next, rank(duty)) < (time, hearing_rank) {
     @do_next_duty()
   }
 
@@ -92,11 +112,11 @@ fn Watch.do_next_duty(edit self) {
   (time, duty) = @duties.pop() else panic("there's a duty left")
   match duty {
     :switch_off => {
-      @own_log.push(LogRow { time, radio: @id, event: :off, truth: none })
+      @own_log.push(LogRow { time, radio: @id, event: :off })
       for _, edit contact in @contacts { contact.switch_off(time) }
     }
     :switch_on => {
-      @own_log.push(LogRow { time, radio: @id, event: :on, truth: none })
+      @own_log.push(LogRow { time, radio: @id, event: :on })
       for _, edit contact in @contacts { contact.switch_on(time) }
     }
     :judge(party) => for radio, edit contact in @contacts {
@@ -115,9 +135,8 @@ pub fn Watch.finish(take self, truth_of: fn(RadioId, Duration) -> Truth) -> Roll
   var log = @own_log
   for radio, contact in @contacts {
     for entry in contact.log {
-      if entry.event is :off { continue }
       truth = truth_of(radio, entry.time)
-      log.push(LogRow { time: entry.time, radio, event: entry.event, truth })
+      log.push(LogRow { time: entry.time, radio, event: :changed(entry.change, truth) })
     }
   }
 

@@ -28,7 +28,7 @@ const names: List<Text> = ["ana", "cook", "ben"]
 // The log from `start` on.
 fn RollCall.lines(self, start: Duration = 0s) -> List<Text> {
   @log.filter(row => row.time >= start).map(row => {
-    "{row.time} {names[row.radio]} {row.event.name} {row.truth?.title else "-"}"
+    "{row.time} {names[row.radio]} {row.event.title()} {row.event.truth()?.title else "-"}"
   })
 }
 
@@ -61,7 +61,8 @@ test "judging waits for a whole silence on the watch's clock, in one life" {
   )
 
   log = roll_call("loss 100%\ndue ridge at 5s\n{restarts}", cook).log
-  expect log.filter(row => row.event == :overdue).map(row => (row.time, row.radio)) == [(judged, 0)]
+  expect log.filter(row => row.event.change() == :overdue).map(row => (row.time, row.radio))
+    == [(judged, 0)]
 }
 
 test "judging that's put off until the run's end never happens" {
@@ -94,7 +95,7 @@ test "a party is in fact in range while it's on the very edge" {
     ("at 1s 200 0\nat 30s 100 0\nat 31s 200 0", 30s, Truth.in_range),
   )
 
-  expect roll_call("{walk}\nloss 100%\ndue lake at {due}").log[1].truth == truth
+  expect roll_call("{walk}\nloss 100%\ndue lake at {due}").log[1].event.truth() == truth
 }
 
 // Ana's slot 3,003 begins at 30.02 s, and so does Ben's.

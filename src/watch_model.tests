@@ -1,6 +1,6 @@
 // A slow, plain roll call to compare the real one with. It looks at every radio at every tick, and
 // shares no rule with the watch.
-import ./contact { Answer, Event, Status }
+import ./contact { Answer, Change, Status }
 import ./directory { Directory, RadioId }
 import ./scenario { Scenario }
 import ./span { Span }
@@ -59,7 +59,7 @@ fn Model.others(self) -> List<RadioId> {
 fn Model.switch(edit self, now: Duration) {
   id = @history.watch
   if now < @plan.length and @history.lives[id].any(life => life.to == now) {
-    @log.push(LogRow { time: now, radio: id, event: :off, truth: none })
+    @log.push(LogRow { time: now, radio: id, event: :off })
     @started = none
     @known = Directory()
     @heard.clear()
@@ -67,7 +67,7 @@ fn Model.switch(edit self, now: Duration) {
   }
 
   if @history.lives[id].any(life => life.from == now) {
-    @log.push(LogRow { time: now, radio: id, event: :on, truth: none })
+    @log.push(LogRow { time: now, radio: id, event: :on })
     @started = now
   }
 }
@@ -125,8 +125,8 @@ fn Model.status(self, id: RadioId, now: Duration) -> Status {
   if @reading(now) - entry.sighting.taken < @plan.silence { :nearby } else { :gone }
 }
 
-fn Model.note(edit self, now: Duration, id: RadioId, event: Event) {
-  @log.push(LogRow { time: now, radio: id, event, truth: @truth(id, now) })
+fn Model.note(edit self, now: Duration, id: RadioId, change: Change) {
+  @log.push(LogRow { time: now, radio: id, event: :changed(change, @truth(id, now)) })
 }
 
 fn Model.truth(self, id: RadioId, now: Duration) -> Truth {

@@ -43,9 +43,9 @@ test "the log and the roll agree on who's here and who's overdue" (outing: Outin
   for row in kept.roll {
     so_far = kept.log.filter(entry => entry.time <= row.time)
     latest = so_far.last_where(entry => entry.radio == row.radio or entry.event == :off)
-    expect (row.answer.status == :here) == (latest?.event is some(:here | :back))
+    expect (row.answer.status == :here) == (latest?.event.change() is some(:here | :back))
     expect row.answer.is_overdue
-      == (so_far.last_where(entry => entry.radio == row.radio)?.event == :overdue)
+      == (so_far.last_where(entry => entry.radio == row.radio)?.event.change() == :overdue)
   }
 }
 
