@@ -14,6 +14,10 @@ pub fn slot_at(time: Duration) -> Slot {
 
 pub fn start_of(slot: Slot) -> Duration { slot_length * (slot - 1) }
 
+// Sums of times up to this are exact, so the proofs about time go this far. No run lasts this long,
+// and even the fastest clock never shows it.
+pub const longest_exact_time = 24h * 365 * 1_000
+
 // Radios plan for clocks that run fast or slow by up to this many parts per million.
 pub const tolerance_ppm = 50
 

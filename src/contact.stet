@@ -3,7 +3,8 @@
 //
 // Whatever drives it goes in order of time. At one instant, the watch goes off or on first, and
 // then come hearings, due times and the roll.
-import ./crystal { Crystal, longest_run }
+import ./clock
+import ./crystal { Crystal }
 import ./scenario { Drift }
 
 pub type Status = here | nearby | gone | unknown
@@ -84,7 +85,7 @@ fn Contact.check_silence(edit self, time: Duration) {
   claim @checked == time and @last_heard == old @last_heard and @is_overdue == old @is_overdue
 
   // A radio that's lost is logged at the very microsecond that its silence ran out.
-  spec is_in_run = 0s <= (old @crystal).switched_on <= time <= longest_run
+  spec is_in_run = 0s <= (old @crystal).switched_on <= time <= clock.longest_exact_time
   claim if is_in_run and old @is_here and not @is_here {
     @log.last() is some(entry)
       and entry.change == :lost

@@ -6,7 +6,7 @@ pub data Crystal { switched_on: Duration, drift: Drift }
 
 pub fn Crystal.shows(self, time: Duration) -> Duration {
   elapsed = (time - @switched_on).micros()
-  shown = elapsed.mul_div(1_000_000 + @drift, 1_000_000, :floor) else panic("a run is under 100y")
+  shown = elapsed.mul_div(1_000_000 + @drift, 1_000_000, :floor) else panic("a run is at most 100y")
   shown * 1us
 }
 
@@ -18,7 +18,7 @@ pub proof fn never_runs_back(crystal: Crystal, earlier: Duration, later: Duratio
 // Returns the first true time at which the clock shows `reading` or more.
 pub fn Crystal.reaches(self, reading: Duration) -> Duration {
   elapsed = reading.micros().mul_div(1_000_000, 1_000_000 + @drift, :ceiling)
-    else panic("a radio never plans more than minutes ahead")
+    else panic("nobody asks for a reading that the clock takes thousands of years to reach")
   @switched_on + elapsed * 1us
 }
 
@@ -27,12 +27,10 @@ pub fn Crystal.first_slot_from(self, time: Duration) -> Slot {
   if time <= @switched_on { 1 } else { clock.slot_at(@shows(time - 1us)) + 1 }
 }
 
-// No run is this long, and sums of such times are exact.
-pub const longest_run = 24h * 365 * 1_000
-
 // `reaches` is exact for any reading that the clock has shown by some time in a run.
 pub proof fn reaches_first(crystal: Crystal, reading: Duration, time: Duration) {
-  require 0s <= crystal.switched_on <= time <= longest_run, 0s <= reading <= crystal.shows(time)
+  require 0s <= crystal.switched_on <= time <= clock.longest_exact_time,
+    0s <= reading <= crystal.shows(time)
   claim crystal.shows(crystal.reaches(reading) - 1us) < reading
   claim reading <= crystal.shows(crystal.reaches(reading))
 }

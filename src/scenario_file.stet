@@ -5,8 +5,9 @@ import ./scenario { Drift, Due, Listen, Loss, Party, Restart, Scenario, Setup, S
 import ./schedule { Budget }
 import ./span { Span }
 
-// This keeps every sum of times, and every count of slots times a budget, inside an Int.
-const longest_time = 24h * 365 * 100
+// No time in a scenario may be longer. This keeps every sum of times, and every count of slots
+// times a budget, inside an Int.
+const longest_run = 24h * 365 * 100
 
 const default_silence = 10m
 
@@ -229,7 +230,7 @@ fn read_coordinate(word: Str) -> F64 { F64(word.to_int() else fail Problem.bad_w
 
 fn read_time(word: Str) -> Duration {
   value = time.parse_duration(word) else fail Problem.bad_time
-  if not 0s <= value <= longest_time { fail Problem.bad_time }
+  if not 0s <= value <= longest_run { fail Problem.bad_time }
   value
 }
 

@@ -1,7 +1,7 @@
 // What one radio has learned about when another wakes.
 part proofs/sighting
 
-import ./clock { Slot }
+import ./clock { Slot, longest_exact_time }
 import ./schedule { Schedule }
 
 pub data Sighting {
@@ -41,7 +41,7 @@ pub fn Sighting.window_after(self, time: Duration) -> Window {
   // Drift can't make the holder miss the other radio. The margin is 100 ppm where the worst case is
   // 100.005, so this can't be promised of a sighting that's many days old.
   spec is_recent =
-    time - @taken <= 24h and time <= longest_reading and @switched_on() >= -longest_reading
+    time - @taken <= 24h and time <= longest_exact_time and @switched_on() >= -longest_exact_time
   claim if is_recent {
     any slot: Slot { @schedule.wakes_in(slot) and catches(self, result, slot) }
   }

@@ -26,9 +26,6 @@ spec fn catches(seen: Sighting, window: Window, slot: Int) -> Bool {
   }
 }
 
-// No clock gets this far in a run, and sums of such times are exact.
-const longest_reading = 24h * 365 * 1_000
-
 // `age` is the time from the sighting to the middle of the slot, on the other radio's clock.
 proof fn margin_covers_drift(seen: Sighting, window: Window, slot: Int, age: Int) {
   spec length = clock.slot_length.micros()
