@@ -103,7 +103,7 @@ fn Draft.read(edit self, words: [Str], line: Int) {
   keyword = words.first() else return
   rest = words[1..]
   match keyword {
-    "run" => set_once(edit @length, read_length(rest, :bad_run))
+    "run" => set_once(edit @length, read_lone_length(rest, :bad_run))
     "range" => set_once(edit @range, read_range(rest))
     "seed" => set_once(edit @seed, only_number(rest) else fail Problem.bad_seed)
     "loss" => @read_loss(rest)
@@ -112,7 +112,7 @@ fn Draft.read(edit self, words: [Str], line: Int) {
     "radio" => @read_radio(rest)
     "restart" => @read_restart(rest)
     "listen" => @read_listen(rest, line)
-    "silence" => set_once(edit @silence, read_length(rest, :bad_silence))
+    "silence" => set_once(edit @silence, read_lone_length(rest, :bad_silence))
     "roll" => @read_roll(rest, line)
     "due" => @read_due(rest, line)
     else => fail Problem.unknown_line
@@ -124,8 +124,12 @@ fn set_once<T>(edit setting: T?, take value: T) {
   setting = value
 }
 
-fn read_length(words: [Str], problem: Problem) -> Duration {
+fn read_lone_length(words: [Str], problem: Problem) -> Duration {
   [word] = words else fail problem
+  read_length(word, problem)
+}
+
+fn read_length(word: Str, problem: Problem) -> Duration {
   length = read_time(word)
   if length == 0s { fail problem }
   length
@@ -188,19 +192,19 @@ fn Draft.read_radio(edit self, words: [Str]) {
 }
 
 fn Draft.read_restart(edit self, words: [Str]) {
-  restart = match words {
-    [_, "at", when] => Restart { at: read_time(when), downtime: 0s }
-    [_, "at", when, "for", length] => Restart { at: read_time(when), downtime: read_time(length) }
+  (name, at, downtime) = match words {
+    [name, "at", when] => (name, read_time(when), 0s)
+    [name, "at", when, "for", length] => (name, read_time(when), read_time(length))
     else => fail Problem.bad_restart
   }
 
-  edit radio = @radios.first_where(radio => radio.name == words[0]) else fail Problem.unknown_radio
-  radio.restarts.push(restart)
+  edit radio = @radios.first_where(radio => radio.name == name) else fail Problem.unknown_radio
+  radio.restarts.push(Restart { at, downtime })
 }
 
 fn Draft.read_listen(edit self, words: [Str], line: Int) {
-  [name, "at", when, "for", _] = words else fail Problem.bad_listen
-  (at, length) = (read_time(when), read_length(words[4..], :bad_listen))
+  [name, "at", when, "for", how_long] = words else fail Problem.bad_listen
+  (at, length) = (read_time(when), read_length(how_long, :bad_listen))
   edit radio = @radios.first_where(radio => radio.name == name) else fail Problem.unknown_radio
   radio.listens.push(Listen { line, during: Span { from: at, to: at + length } })
   @times_in_run.push(TimeInRun { at, line })
