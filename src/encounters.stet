@@ -40,27 +40,21 @@ pub fn Encounter.record(edit self, listener: RadioId, time: Duration, means: Mea
   }
 }
 
-// A time in which two radios have no encounter. If they have none to come, it never ends.
-data Gap { from: Duration, until: Duration? }
-
-fn Gap.has(self, time: Duration) -> Bool {
-  @from <= time and not (@until is some(end) and end <= time)
-}
-
 pub type Link {
   encounters: List<Encounter>,
   pub last_loss: Duration? = none,
-  apart: Gap? = none,  // the gap that was last asked about
+  apart: Span? = none,  // the gap between encounters that was last asked about
 }
 
 // Whether the two are in an encounter. This is asked of every two radios that are awake together.
 // Most of those are far apart, so remembering the gap saves nearly every search.
-pub fn Link.is_open_at(edit self, time: Duration) -> Bool {
+pub fn Link.is_open_at(edit self, time: Duration, run_end: Duration) -> Bool {
+  require time < run_end
+
   if @apart is some(gap) and gap.has(time) { return false }
-  opens = span.current_or_next(@encounters, time)?.during.from
-  if opens is some(start) and start <= time { return true }
-  @apart = Gap { from: time, until: opens }
-  false
+  gap_end = span.current_or_next(@encounters, time)?.during.from else run_end
+  if time < gap_end { @apart = Span { from: time, to: gap_end } }
+  gap_end <= time
 }
 
 pub fn Link.encounter_at(self, time: Duration) -> edit Encounter? {

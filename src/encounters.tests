@@ -70,7 +70,7 @@ test "two radios are in an encounter exactly when both are on and in range" (wal
       if beyond == 0 { continue }  // The instant at which they part belongs to no encounter.
       can_meet = beyond < 0 and a.is_on_at(ms) and b.is_on_at(ms)
       expect (links.between(low, high).encounter_at(1ms * ms) is not none) == can_meet
-      expect links.between(low, high).is_open_at(1ms * ms) == can_meet
+      expect links.between(low, high).is_open_at(1ms * ms, plan.length) == can_meet
       expect listed.count(one => (one.low, one.high) == (low, high) and one.during.has(1ms * ms))
         == if can_meet { 1 } else { 0 }
     }

@@ -87,7 +87,7 @@ fn Network.end_slot(edit self, edge: SlotEdge) {
 
 // Every radio that's awake and in range may hear the broadcast, and each that does replies.
 fn Network.broadcast(edit self, caller: RadioId, time: Duration) {
-  listeners = @awake.filter(id => @links.between(caller, id).is_open_at(time))
+  listeners = @awake.filter(id => @links.between(caller, id).is_open_at(time, @plan.length))
   if listeners.is_empty() { return }
 
   call = @packet_from(caller, time)
