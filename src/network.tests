@@ -136,7 +136,7 @@ fn Station.true_time_of(self, seen: Sighting) -> Duration {
 }
 
 fn expect_wake_within_budget(station: Station, wake: SlotEdge, edit spent: Usage) {
-  end = min(station.start_of(wake.slot + 1), station.life().to)
+  end = min(station.start_of(wake.slot + 1), station.lives[station.radio.boot].to)
   spent.awake += end - wake.time
   expect spent.awake * 10_000 <= station.time_on_by(end) * station.setup.budget
   if station.is_in_prime_slot() { spent.prime_slots += 1 } else { spent.extra_slots += 1 }
@@ -145,7 +145,7 @@ fn expect_wake_within_budget(station: Station, wake: SlotEdge, edit spent: Usage
 // By its sighting, the holder can tell what the other's clock would show now, had it not restarted.
 // That may be off by 100 ppm of the sighting's age, and by a little rounding.
 fn expect_true_sighting(holder: Station, seen: Sighting, other: Station, time: Duration) {
-  now = holder.crystal().shows(time)
+  now = holder.crystal_in(holder.radio.boot).shows(time)
   truth = other.crystal_in(seen.boot).shows(time)
   expect (now - seen.switched_on() - truth).abs() <= (now - seen.taken) / 10_000 + 100us
   expect seen.schedule == other.radio.meter.schedule
