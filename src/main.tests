@@ -15,6 +15,19 @@ test "the report for a scenario that was worked out by hand" with scenarios {
   })
 }
 
+const readme: [u8] = embed "../README.md"
+const homecoming: [u8] = embed "../scenarios/homecoming.txt"
+
+test "README.md's first run is as it shows" with scenarios {
+  shown = readme.utf8_lossy().replace("\n    ", "\n")
+  scenario = homecoming.utf8_lossy()
+  with_tool(() => {
+    ended = run_command("", input: scenario)
+    expect ended.exit_code == 0 and ended.stdout.starts_with("DISCOVERY")
+    expect shown.contains("\n\n{scenario}\n") and shown.contains("\n\n{ended.stdout}\n")
+  })
+}
+
 test "the details follow the summary" with scenarios {
   with_tool(() => {
     expect run_command("small --details") == CommandResult { stdout: small_summary + small_details }

@@ -1,4 +1,5 @@
-// The rules that each radio follows. A radio sees only its own clock and the packets that reach it.
+// One radio, which ties together the rules of its meter, its diary and its directory. It sees only
+// its own clock and the packets that reach it.
 //
 // Whatever drives it sleeps until `next_wake` and calls `begin_slot`. If the radio wakes, it
 // broadcasts its `packet`, and until the slot ends it answers each broadcast that it receives with
