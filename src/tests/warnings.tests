@@ -248,7 +248,8 @@ test "a line in which no slot begins is warned of only if its radio is off" with
 fn expected_warning(name: Str, line: Span, lives: [network.LifeRecord]) -> Text? {
   life = lives.first_where(life => life.during.has(line.from))
     else return "listening skipped: {name} is off"
-  slept = try life.slots.first_where(slot => line.has(slot.start) and not slot.was_awake)
+  slept =
+    try life.slots.first_where(slot => line.from <= slot.start < line.to and not slot.was_awake)
   "listening cut short: {name} ran out of budget at 0:00:0{slept.start.seconds()}"
 }
 
